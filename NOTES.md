@@ -1,0 +1,14 @@
+# Notes
+
+## Open questions about the spec
+1. **What if the focus's path fits, but not with its summaries?** The budget, the focus and the exact count can't all hold there if every summary takes a line. All three are kept: only the path is shown, and a summary that has no line shares a row's.
+2. **What if there are rows, but the budget is 0?** No answer can both fit and count them, so the call is refused.
+3. **Does a hidden run stop where the indentation changes?** Here it doesn't. All the rows between two shown rows get one summary, which leaves more lines for rows than a summary for each level would.
+
+## Rules that must always hold
+1. The outline never takes more lines than I have.
+2. I never see a row without all of its ancestors.
+3. The row that I'm focused on is there whenever it and its ancestors fit.
+4. No row is lost or counted twice: the rows that I see and the counts in the summaries add up to the whole tree.
+5. No other choice of rows that fits, and keeps those rules, is worth more than the one I get.
+6. The display doesn't flicker: a row that I saw last time keeps its place unless the alternative beats its bonus.
