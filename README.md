@@ -1,0 +1,2 @@
+# outline
+Chooses which rows of a large hierarchy to show in a fixed number of lines.
