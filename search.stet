@@ -1,0 +1,90 @@
+// Works out which rows are worth their lines, by dynamic programming over the display order.
+//
+// A reader who goes down the tree either shows a row and moves to the next, or hides it and skips
+// its subtree. The best that can be done from there on depends only on the row, the lines that are
+// left, and whether a hidden run is open, since adding to an open run costs no line.
+
+// What a row is worth. The range is that of a score plus a bonus.
+pub type Value = i128 where -(1 << 64) <= it < 1 << 64
+
+// The total for a position that can't be finished with the lines that are left. It's so low that no
+// values that are added to it bring it near a real total.
+const impossible: i128 = -(1 << 126)
+
+type Choice = show | hide | hide_if_run_is_open
+
+// The best choice at each row, for each number of lines that may be left there, from 1 to `lines`.
+pub type Plan { lines: Size, choices: List<Choice> }
+
+// A later row where a hidden run could carry on, and the best totals from there if it does.
+type Landing { depth: Int, totals: List<i128> }
+
+// Takes time and bytes in proportion to the number of rows times `lines`.
+pub fn Plan.new(depths: [Int], values: [Value], lines: Size) -> Plan {
+  require values.size == depths.size
+
+  var choices = List.filled(depths.size * lines, Choice.hide)
+
+  // A list of totals is indexed by the lines that are left. This one is for the row below the
+  // current one, with no run open.
+  var fresh = List.filled(lines + 1, i128(0))
+
+  // Hiding a row leads to the next row that's no deeper, so only one landing for each depth is
+  // needed. The end of the tree acts as one more root.
+  var landings: List<Landing> = [Landing { depth: 0, totals: fresh }]
+
+  for row in reverse 0..depths.size {
+    prepare_landing(edit landings, depths[row])
+    edit in_run = landings[landings.size - 1].totals
+    weigh_row(values[row], edit fresh, edit in_run, edit choices[row * lines..(row + 1) * lines])
+  }
+
+  Plan { lines, choices }
+}
+
+// Whether showing the row leads to the best total.
+pub fn Plan.shows(self, row: Int, lines_left: Int, run_is_open: Bool) -> Bool {
+  require 1 <= lines_left <= @lines
+
+  match @choices[row * @lines + lines_left - 1] {
+    :show => true
+    :hide => false
+    :hide_if_run_is_open => not run_is_open
+  }
+}
+
+// Makes the last landing one at this depth, with the totals that hiding a row there leads to.
+fn prepare_landing(edit landings: List<Landing>, depth: Int) {
+  while landings[landings.size - 1].depth > depth { _ = landings.pop() }
+  if landings[landings.size - 1].depth < depth {
+    landings.push(Landing { depth, totals: landings[landings.size - 1].totals })
+  }
+}
+
+// Given the totals for the next row (`fresh`) and for the row past this one's subtree (`in_run`),
+// replaces both with this row's, and records the choices that reach them.
+fn weigh_row(value: Value, edit fresh: [i128], edit in_run: [i128], edit choices: [Choice]) {
+  require fresh.size == choices.size + 1, in_run.size == fresh.size
+
+  // Going downward means that a total is only overwritten after its last use.
+  for left in reverse 1..fresh.size {
+    if_shown = value + fresh[left - 1]
+    if_run_starts = in_run[left - 1]
+    if_run_grows = in_run[left]
+
+    // A tie goes to showing the row, so that rows worth nothing still fill the spare lines.
+    choices[left - 1] = if if_shown >= if_run_grows {
+      :show
+    } else if if_shown >= if_run_starts {
+      :hide_if_run_is_open
+    } else {
+      :hide
+    }
+
+    fresh[left] = max(if_shown, if_run_starts)
+    in_run[left] = max(if_shown, if_run_grows)
+  }
+
+  // With no lines left, a row can only join a run that's already open.
+  fresh[0] = impossible
+}
