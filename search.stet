@@ -19,8 +19,9 @@ pub type Plan { lines: Size, choices: List<Choice> }
 // A later row where a hidden run could carry on, and the best totals from there if it does.
 type Landing { depth: Int, totals: List<i128> }
 
-// Takes time and bytes in proportion to the number of rows times `lines`.
-pub fn Plan.new(depths: [Int], values: [Value], lines: Size) -> Plan {
+// The rows in `path`, one for each depth, are always shown, and `lines` is what's left after them.
+// This takes time and bytes in proportion to the number of rows times `lines`.
+pub fn Plan.new(depths: [Int], values: [Value], path: [Int], lines: Size) -> Plan {
   require values.size == depths.size
 
   var choices = List.filled(depths.size * lines, Choice.hide)
@@ -36,13 +37,18 @@ pub fn Plan.new(depths: [Int], values: [Value], lines: Size) -> Plan {
   for row in reverse 0..depths.size {
     prepare_landing(edit landings, depths[row])
     edit in_run = landings[landings.size - 1].totals
-    weigh_row(values[row], edit fresh, edit in_run, edit choices[row * lines..(row + 1) * lines])
+    if path.get(depths[row]) == row {
+      // Every choice includes this row, so its value decides nothing. It only ends an open run.
+      in_run.copy_from(fresh)
+    } else {
+      weigh_row(values[row], edit fresh, edit in_run, edit choices[row * lines..(row + 1) * lines])
+    }
   }
 
   Plan { lines, choices }
 }
 
-// Whether showing the row leads to the best total.
+// Whether showing a row that's not on the path leads to the best total.
 pub fn Plan.shows(self, row: Int, lines_left: Int, run_is_open: Bool) -> Bool {
   require 1 <= lines_left <= @lines
 

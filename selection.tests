@@ -1,29 +1,48 @@
 test "a tree that fits is shown whole, whatever its scores" {
-  expect choose_rows([0, 1, 1], [0, -5, 2], each(3, 4, Int.max_value())) == [0, 1, 2]
-  expect choose_rows([], [], 0) == []
+  expect choose_rows([0, 1, 1], [0, -5, 2], each(3, 4, Int.max_value()), none) == [0, 1, 2]
+  expect choose_rows([], [], 0, none) == []
 }
 
 test "a row is charged for its ancestors" {
   // Row 3 is the best by itself, but its ancestors would take the lines of rows 4 and 5.
   depths: List<Int> = [0, 1, 2, 3, 0, 0, 0, 0]
   values: List<Value> = [0, 0, 0, 9, 5, 5, 0, 0]
-  expect choose_rows(depths, values, 5) == [0, 4, 5]
-  expect choose_rows(depths, values, 6) == [0, 1, 2, 3, 4]
+  expect choose_rows(depths, values, 5, none) == [0, 4, 5]
+  expect choose_rows(depths, values, 6, none) == [0, 1, 2, 3, 4]
 }
 
 test "a row is charged for the summaries that it makes" {
   // Showing row 2 would split the hidden rows in two.
   depths: List<Int> = [0, 0, 0, 0, 0]
-  expect choose_rows(depths, [0, 0, 9, 0, 1], 2) == [4]
-  expect choose_rows(depths, [0, 0, 9, 0, 1], 3) == [2]
+  expect choose_rows(depths, [0, 0, 9, 0, 1], 2, none) == [4]
+  expect choose_rows(depths, [0, 0, 9, 0, 1], 3, none) == [2]
 }
 
-test "one line is spent on a summary of everything" { expect choose_rows([0, 0], [9, 9], 1) == [] }
+test "one line is spent on a summary of everything" {
+  expect choose_rows([0, 0], [9, 9], 1, none) == []
+}
 
 test "equal rows fill the budget from the top" {
-  expect choose_rows([0, 1, 1, 0, 1, 1], [0, 0, 0, 0, 0, 0], 5) == [0, 1, 2, 3]
+  expect choose_rows([0, 1, 1, 0, 1, 1], [0, 0, 0, 0, 0, 0], 5, none) == [0, 1, 2, 3]
 }
 
 test "a row worth less than nothing is shown only on the way to a better one" {
-  expect choose_rows([0, 1, 0, 1, 1, 1], [-1, 2, -1, 0, 0, 0], 5) == [0, 1]
+  expect choose_rows([0, 1, 0, 1, 1, 1], [-1, 2, -1, 0, 0, 0], 5, none) == [0, 1]
+}
+
+// Row 5 is under rows 1 and 3, and there's a hidden run on each side of all three.
+const gapped: List<Int> = [0, 0, 1, 1, 2, 2, 2, 0, 0, 0]
+const last_is_best: List<Value> = [0, 0, 0, 0, 0, -7, 0, 0, 0, 9]
+
+test "the focus is shown whatever it's worth, and the best rows get the other lines" {
+  expect choose_rows(gapped, last_is_best, 8, 5) == [0, 1, 2, 3, 4, 5, 9]
+  expect choose_rows(gapped, last_is_best, 7, 5) == [0, 1, 2, 3, 4, 5]
+}
+
+test "a path that fits without its summaries is shown alone" {
+  expect choose_rows(gapped, last_is_best, each(3..=6), 5) == [1, 3, 5]
+}
+
+test "a focus whose path doesn't fit is passed over" {
+  expect choose_rows(gapped, last_is_best, 2, 5) == [9]
 }
