@@ -1,0 +1,85 @@
+// Makes a list of roots, each named by its id.
+fn roots(scored: [(Str, Int)]) -> List<Row<Text>> {
+  scored.map(((id, score)) => Row<Text> { id, depth: 0, score })
+}
+
+fn Viewport.show(edit self, rows: [Row<Id>], budget: Int) -> List<Id> {
+  @fold(rows, budget).filter_map(line => line.shown_row()).map(index => rows[index].id)
+}
+
+test "the best row is shown under its ancestors, between summaries" {
+  rows: List<Row<Text>> = [
+    Row { id: "app", depth: 0 },
+    Row { id: "args.c", depth: 1 },
+    Row { id: "help.c", depth: 1 },
+    Row { id: "main.c", depth: 1, score: 100 },
+    Row { id: "docs", depth: 0 },
+    Row { id: "guide.md", depth: 1 },
+  ]
+
+  var viewport = Viewport<Text>.new(bonus: 5)
+  expect viewport.fold(rows, budget: 4) == [
+    :row(index: 0, depth: 0),
+    :summary(first: 1, count: 2, depth: 1),
+    :row(index: 3, depth: 1),
+    :summary(first: 4, count: 2, depth: 0),
+  ]
+
+  expect viewport.fold(rows, budget: 2, focus: 2)
+    == [:row(index: 0, depth: 0), :crowded(index: 2, depth: 1, above: 1, below: 3)]
+}
+
+test "a shown row keeps its place until a rival beats its bonus" {
+  var viewport = Viewport<Text>.new(bonus: 5)
+  expect viewport.show(roots([("a", 10), ("b", 0), ("c", 9)]), 2) == ["a"]
+  expect viewport.show(roots([("a", 10), ("b", 0), ("c", 14)]), 2) == ["a"]
+  expect viewport.show(roots([("a", 10), ("b", 0), ("c", 16)]), 2) == ["c"]
+
+  // Only the last fold counts, so now it's c that has the bonus.
+  expect viewport.show(roots([("a", 20), ("b", 0), ("c", 16)]), 2) == ["c"]
+}
+
+test "the bonus follows a row that has moved" {
+  var viewport = Viewport<Text>.new(bonus: 5)
+  expect viewport.show(roots([("a", 10), ("b", 0), ("c", 9)]), 2) == ["a"]
+  expect viewport.show(roots([("new", 12), ("c", 9), ("b", 0), ("a", 10)]), 2) == ["a"]
+}
+
+test "rows with the same id share the bonus" {
+  var viewport = Viewport<Text>.new(bonus: 5)
+  expect viewport.show(roots([("a", 1), ("b", 0), ("c", 0)]), 2) == ["a"]
+  expect viewport.show(roots([("a", 0), ("a", 0), ("b", 4), ("c", 4)]), 3) == ["a", "a"]
+}
+
+test "scores and bonuses at the ends of Int's range are compared exactly" {
+  most = Int.max_value()
+  var viewport = Viewport<Text>.new(bonus: most)
+  rows = roots([("a", most - 1), ("b", most), ("c", Int.min_value()), ("d", most), ("e", most)])
+  for _ in 0..2 { expect viewport.show(rows, 3) == ["d", "e"] }
+}
+
+test "an empty tree takes no lines" {
+  var viewport = Viewport<Text>.new(bonus: 0)
+  expect viewport.fold([], each(0, 1, 20)) == []
+}
+
+test "bad input is refused, and the bonus outlasts it" {
+  var viewport = Viewport<Text>.new(bonus: 5)
+  rows = roots([("a", 10), ("b", 0), ("c", 9)])
+  expect viewport.show(rows, 2) == ["a"]
+
+  expect viewport.fold(rows + [Row { id: "d", depth: 2 }], 9) fails :misplaced_row(3)
+  expect viewport.fold(rows, 9, focus: 3) fails :no_such_focus(3)
+  expect viewport.fold(rows, 9, focus: -1) fails :no_such_focus(-1)
+  expect viewport.fold(rows, 0) fails :no_room(0)
+  expect viewport.fold([], -1) fails :no_room(-1)
+
+  expect viewport.show(roots([("a", 10), ("b", 0), ("c", 14)]), 2) == ["a"]
+}
+
+test "a refusal says what was wrong" {
+  expect "{Refusal.misplaced_row(3)}"
+    == "row 3 has a depth that doesn't follow from the rows above it"
+  expect "{Refusal.no_such_focus(7)}" == "the focus is on row 7, which doesn't exist"
+  expect "{Refusal.no_room(0)}" == "the outline can't be folded into 0 lines"
+}
