@@ -1,0 +1,41 @@
+// Trees whose size or shape would expose recursion, or work that grows with the square of the rows.
+
+import outline { Line, Row, Viewport }
+
+const size = 100_000
+
+// Every row is worth 1, apart from the last, which is worth 1,000.
+fn fold_shape(depth_of: fn(Int) -> Int, budget: Int, focus: Int? = none) -> List<Line> {
+  rows = List.filled_by(size, id => {
+    Row { id, depth: depth_of(id), score: if id == size - 1 { 1000 } else { 1 } }
+  })
+
+  var viewport = Viewport<Int>.new(bonus: 1)
+  viewport.fold(rows, budget, focus)
+}
+
+test "the best of a long flat list is found" {
+  lines = fold_shape(_ => 0, 20)
+  expect lines.size == 20
+  expect lines[18..] == [:summary(18, size - 19, 0), :row(size - 1, 0)]
+}
+
+test "a chain is cut off where the lines run out" {
+  lines = fold_shape(row => row, 20, focus: size - 1)
+  expect lines[18..] == [:row(18, 18), :summary(19, size - 19, 19)]
+}
+
+test "a very deep focus is shown if its path fits" {
+  lines = fold_shape(row => row, size - 1, focus: size - 2)
+  expect lines.size == size - 1
+  expect lines.last() == :crowded(size - 2, size - 2, above: 0, below: 1)
+}
+
+test "a tree that goes far down and comes back a level at a time is folded" {
+  lines = fold_shape(row => min(row, size - row), 20)
+  expect lines[17..] == [:row(17, 17), :summary(18, size - 19, 2), :row(size - 1, 1)]
+}
+
+test "a budget with no real limit shows everything, without a search" {
+  expect fold_shape(row => row % 5, Int.max_value()).size == size
+}
