@@ -4,9 +4,23 @@ import ./layout
 import ./search { Plan, Value }
 import ./tree
 
+pub spec fn has_ancestors(depths: [Int], shown: [Int]) -> Bool {
+  every row in shown {
+    every above in 0..row {
+      if tree.is_ancestor(depths, above, row) { shown.has(above) }
+    }
+  }
+}
+
 // Returns the indexes of the rows to show, in ascending order.
 pub fn choose_rows(depths: [Int], values: [Value], budget: Int, focus: Int?) -> List<Int> {
-  require values.size == depths.size
+  require values.size == depths.size, budget >= 0
+  proved require tree.is_tree(depths)
+  proved require if focus is some(row) { 0 <= row < depths.size }
+  claim result.size <= budget
+  claim tree.are_rows_in_order(result, depths.size)
+  claim has_ancestors(depths, result)
+  claim if focus is some(row) and depths[row] < budget { result.has(row) }
 
   if depths.size <= budget { return List.filled_by(depths.size, row => row) }
 
@@ -20,9 +34,27 @@ pub fn choose_rows(depths: [Int], values: [Value], budget: Int, focus: Int?) -> 
 
 // Goes down the tree, showing the path, and spending the spare lines as the plan says.
 fn best_rows(depths: [Int], values: [Value], path: [Int], spare: Size) -> List<Int> {
+  require values.size == depths.size
+  proved require tree.is_tree(depths) and tree.is_path(depths, path)
+  claim result.size <= path.size + spare
+  claim tree.are_rows_in_order(result, depths.size)
+  claim has_ancestors(depths, result)
+  claim every row in path { result.has(row) }
+
   plan = Plan(depths, values, path, spare)
   var shown = List<Int>(), row = 0, path_done = 0, lines_left: Int = spare, run_is_open = false
   while row < depths.size {
+    invariant 0 <= row <= depths.size and 0 <= path_done <= path.size and lines_left <= spare
+    invariant shown.size + max(lines_left, 0) <= path_done + spare
+    invariant tree.are_rows_in_order(shown, row)
+    invariant has_ancestors(depths, shown)
+    invariant every above in 0..row {
+      if tree.is_ancestor(depths, above, row) { shown.has(above) }
+    }
+
+    invariant every depth in 0..path_done { path[depth] < row and shown.has(path[depth]) }
+    invariant path_done == path.size or row <= path[path_done]
+
     is_on_path = path.get(path_done) == row
     if is_on_path or (lines_left > 0 and plan.shows(row, lines_left, run_is_open)) {
       if is_on_path { path_done += 1 } else { lines_left -= 1 }
