@@ -1,14 +1,16 @@
 // Turns a choice of rows into lines, with a summary for each run of hidden rows.
 
+import ./tree
+
 // One line of the display. An index is a position in the tree's rows, and a depth is the number of
 // levels to indent by.
 pub type Line =
   | row(index: Int, depth: Int)
   // Stands for `count` hidden rows, starting at `first`. It's as deep as the shallowest of them.
-  | summary(first: Int, count: Int, depth: Int)
+  | summary(first: Int, count: Size, depth: Int)
   // A row that also reports how many rows are hidden directly above and below it, because there was
   // no room for their summaries.
-  | crowded(index: Int, depth: Int, above: Int, below: Int)
+  | crowded(index: Int, depth: Int, above: Size, below: Size)
 
 // The index of the row that this line shows, or none for a summary.
 pub fn Line.shown_row(self) -> Int? {
@@ -33,6 +35,51 @@ pub fn Line.depth(self) -> Int {
   }
 }
 
+// The first of the rows that this line shows or counts.
+pub spec fn Line.start(self) -> Int {
+  match self {
+    :row(index, _) => index
+    :summary(first, _, _) => first
+    :crowded(index, _, above, _) => index - above
+  }
+}
+
+// The position just past the rows that this line shows or counts.
+pub spec fn Line.end(self) -> Int {
+  match self {
+    :row(index, _) => index + 1
+    :summary(first, count, _) => first + count
+    :crowded(index, _, _, below) => index + 1 + below
+  }
+}
+
+// Whether the lines account for each of the first `size` rows exactly once, in order.
+pub spec fn covers(lines: [Line], size: Int) -> Bool {
+  size == (if lines.is_empty() { 0 } else { lines[lines.size - 1].end() })
+    and every i, line in lines {
+      line.start() == (if i == 0 { 0 } else { lines[i - 1].end() }) and line.start() < line.end()
+    }
+}
+
+// The number of rows that are shown, plus the counts of those that aren't.
+pub spec fn total_rows(lines: [Line]) -> Int {
+  lines.sum(line => line.hidden_count() + if line.shown_row() is none { 0 } else { 1 })
+}
+
+pub spec fn shows(lines: [Line], row: Int) -> Bool {
+  any line in lines { line.shown_row() == row }
+}
+
+// Whether a row is at its own depth, or a summary at that of the shallowest row that it counts.
+pub spec fn is_indented(line: Line, depths: [Int]) -> Bool {
+  0 <= line.start() < line.end() <= depths.size
+    and if line.shown_row() is some(row) {
+      line.depth() == depths[row]
+    } else {
+      depths[line.start()..line.end()].min() == line.depth()
+    }
+}
+
 // The number of lines that these rows take if every hidden run has a line of its own.
 pub fn lines_needed(shown: [Int], tree_size: Int) -> Int {
   var lines = shown.size, next = 0
@@ -47,6 +94,17 @@ pub fn lines_needed(shown: [Int], tree_size: Int) -> Int {
 // Gives a line to each row in `shown`, which is in ascending order, and what's left of the budget
 // to summaries.
 pub fn lay_out(depths: [Int], shown: [Int], budget: Int) -> List<Line> {
+  proved require tree.are_rows_in_order(shown, depths.size)
+  proved require shown.size <= budget and (budget > 0 or depths.is_empty())
+  claim result.size <= budget
+  claim covers(result, depths.size) and total_rows(result) == depths.size
+  claim every row in shown { shows(result, row) }
+  claim every line in result {
+    if line.shown_row() is some(row) { shown.has(row) }
+  }
+
+  claim every line in result { is_indented(line, depths) }
+
   tail_start = if shown.last() is some(last) { last + 1 } else { 0 }
   tail_count = depths.size - tail_start
 
@@ -56,7 +114,23 @@ pub fn lay_out(depths: [Int], shown: [Int], budget: Int) -> List<Line> {
   var spare = budget - shown.size - Int(tail_has_line)
 
   var lines = List<Line>(), next = 0
-  for row in shown {
+  for done, row in shown {
+    spec covered = if done > 0 and done == shown.size and not tail_has_line {
+      depths.size
+    } else {
+      next
+    }
+
+    invariant next == if done == 0 { 0 } else { shown[done - 1] + 1 }
+    invariant spare >= 0 and lines.size + spare + Int(tail_has_line) == budget - (shown.size - done)
+    invariant covers(lines, covered) and total_rows(lines) == covered
+    invariant every i in 0..done { shows(lines, shown[i]) }
+    invariant every line in lines {
+      if line.shown_row() is some(index) { shown.has(index) }
+    }
+
+    invariant every line in lines { is_indented(line, depths) }
+
     if row > next and spare > 0 {
       lines.push(summarize(depths, next, row))
       spare -= 1
@@ -72,7 +146,7 @@ pub fn lay_out(depths: [Int], shown: [Int], budget: Int) -> List<Line> {
   lines
 }
 
-fn row_line(index: Int, depth: Int, above: Int, below: Int) -> Line {
+fn row_line(index: Int, depth: Int, above: Size, below: Size) -> Line {
   if above == 0 and below == 0 { :row(index, depth) } else { :crowded(index, depth, above, below) }
 }
 
