@@ -53,6 +53,41 @@ pub fn Viewport.new(bonus: Int) -> Viewport<Id> { Viewport { bonus, shown: Set()
 // among them if it and its ancestors fit. A refused call leaves the viewport as it was.
 pub fn Viewport.fold(edit self, rows: [Row<Id>], budget: Int, focus: Int? = none) -> List<Line>
     fails Refusal {
+  spec tree_depths = rows.map(row => row.depth)
+
+  // Only bad input is refused.
+  claim succeeds
+    == (tree.is_tree(tree_depths)
+      and (if focus is some(index) { 0 <= index < rows.size } else { true })
+      and (budget >= 1 or (budget == 0 and rows.is_empty())))
+  claim if fails { identical(self, old self) }
+
+  claim if succeeds { result.size <= budget }
+
+  // Every shown row has its ancestors shown.
+  claim if succeeds {
+    every line in result {
+      if line.shown_row() is some(row) {
+        every above in 0..row {
+          if tree.is_ancestor(tree_depths, above, row) { layout.shows(result, above) }
+        }
+      }
+    }
+  }
+
+  // The focus is shown if there's a line for it and for each of its ancestors.
+  claim if succeeds and focus is some(index) and rows[index].depth + 1 <= budget {
+    layout.shows(result, index)
+  }
+
+  claim if succeeds { layout.total_rows(result) == rows.size }
+
+  // The total isn't right by accident: no row is left out, repeated, out of order or out of place.
+  claim if succeeds { layout.covers(result, rows.size) }
+  claim if succeeds {
+    every line in result { layout.is_indented(line, tree_depths) }
+  }
+
   depths = rows.map(row => row.depth)
   if refusal(depths, budget, focus) is some(reason) { fail reason }
 
