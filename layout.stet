@@ -82,6 +82,8 @@ pub spec fn is_indented(line: Line, depths: [Int]) -> Bool {
 
 // The number of lines that these rows take if every hidden run has a line of its own.
 pub fn lines_needed(shown: [Int], tree_size: Int) -> Int {
+  proved require tree.are_rows_in_order(shown, tree_size)
+
   var lines = shown.size, next = 0
   for row in shown {
     if row > next { lines += 1 }
@@ -151,6 +153,8 @@ fn row_line(index: Int, depth: Int, above: Size, below: Size) -> Line {
 }
 
 fn summarize(depths: [Int], first: Int, end: Int) -> Line {
+  require 0 <= first < end <= depths.size
+
   depth = depths[first..end].min() else panic("a hidden run has at least one row")
   :summary(first, end - first, depth)
 }

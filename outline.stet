@@ -6,6 +6,9 @@
 
 pub module
 
+must only panic explicitly
+must terminate
+
 import ./layout
 import ./search { Value }
 import ./selection

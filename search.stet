@@ -14,17 +14,35 @@ const impossible: i128 = -(1 << 126)
 type Choice = show | hide | hide_if_run_is_open
 
 // The best choice at each row, for each number of lines that may be left there, from 1 to `lines`.
-pub type Plan { lines: Size, choices: List<Choice> }
+pub type Plan { pub readonly rows: Size, pub readonly lines: Size, choices: List<Choice> }
+  where choices.size == rows * lines
 
 // A later row where a hidden run could carry on, and the best totals from there if it does.
 type Landing { depth: Int, totals: List<i128> }
+
+// Whether there's a total for each number of lines from 0, and none is more than its lines can
+// hold.
+spec fn are_totals(totals: [i128], lines: Int) -> Bool {
+  totals.size == lines + 1
+    and every left, total in totals { impossible <= total <= left * (1 << 64) }
+}
+
+spec fn are_landings(landings: [Landing], lines: Int) -> Bool {
+  landings.size > 0
+    and landings[0].depth == 0
+    and every landing in landings { are_totals(landing.totals, lines) }
+}
 
 // The rows in `path`, one for each depth, are always shown, and `lines` is what's left after them.
 // This takes time and bytes in proportion to the number of rows times `lines`.
 pub fn Plan.new(depths: [Int], values: [Value], path: [Int], lines: Size) -> Plan {
   require values.size == depths.size
+  proved require every depth in depths { depth >= 0 }
+  claim result.rows == depths.size and result.lines == lines
 
-  var choices = List.filled(depths.size * lines, Choice.hide)
+  choice_count =
+    Size.of(i128(depths.size) * lines) else panic("the plan is too large for any memory")
+  var choices = List.filled(choice_count, Choice.hide)
 
   // A list of totals is indexed by the lines that are left. This one is for the row below the
   // current one, with no run open.
@@ -35,6 +53,8 @@ pub fn Plan.new(depths: [Int], values: [Value], path: [Int], lines: Size) -> Pla
   var landings: List<Landing> = [Landing { depth: 0, totals: fresh }]
 
   for row in reverse 0..depths.size {
+    invariant are_totals(fresh, lines) and are_landings(landings, lines)
+
     prepare_landing(edit landings, depths[row])
     edit in_run = landings[landings.size - 1].totals
     if path.get(depths[row]) == row {
@@ -45,12 +65,12 @@ pub fn Plan.new(depths: [Int], values: [Value], path: [Int], lines: Size) -> Pla
     }
   }
 
-  Plan { lines, choices }
+  Plan { rows: depths.size, lines, choices }
 }
 
 // Whether showing a row that's not on the path leads to the best total.
 pub fn Plan.shows(self, row: Int, lines_left: Int, run_is_open: Bool) -> Bool {
-  require 1 <= lines_left <= @lines
+  require 0 <= row < @rows, 1 <= lines_left <= @lines
 
   match @choices[row * @lines + lines_left - 1] {
     :show => true
@@ -61,6 +81,8 @@ pub fn Plan.shows(self, row: Int, lines_left: Int, run_is_open: Bool) -> Bool {
 
 // Makes the last landing one at this depth, with the totals that hiding a row there leads to.
 fn prepare_landing(edit landings: List<Landing>, depth: Int) {
+  require depth >= 0, landings.size > 0 and landings[0].depth == 0
+
   while landings[landings.size - 1].depth > depth { _ = landings.pop() }
   if landings[landings.size - 1].depth < depth {
     landings.push(Landing { depth, totals: landings[landings.size - 1].totals })
@@ -71,9 +93,13 @@ fn prepare_landing(edit landings: List<Landing>, depth: Int) {
 // replaces both with this row's, and records the choices that reach them.
 fn weigh_row(value: Value, edit fresh: [i128], edit in_run: [i128], edit choices: [Choice]) {
   require fresh.size == choices.size + 1, in_run.size == fresh.size
+  proved require are_totals(fresh, choices.size) and are_totals(in_run, choices.size)
+  claim are_totals(fresh, choices.size) and are_totals(in_run, choices.size)
 
   // Going downward means that a total is only overwritten after its last use.
   for left in reverse 1..fresh.size {
+    invariant are_totals(fresh, choices.size) and are_totals(in_run, choices.size)
+
     if_shown = value + fresh[left - 1]
     if_run_starts = in_run[left - 1]
     if_run_grows = in_run[left]
