@@ -127,11 +127,6 @@ pub fn lay_out(depths: [Int], shown: [Int], budget: Int) -> List<Line> {
     invariant spare >= 0 and lines.size + spare + Int(tail_has_line) == budget - (shown.size - done)
     invariant covers(lines, covered) and total_rows(lines) == covered
     invariant every i in 0..done { shows(lines, shown[i]) }
-    invariant every line in lines {
-      if line.shown_row() is some(index) { shown.has(index) }
-    }
-
-    invariant every line in lines { is_indented(line, depths) }
 
     if row > next and spare > 0 {
       lines.push(summarize(depths, next, row))

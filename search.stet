@@ -98,8 +98,6 @@ fn weigh_row(value: Value, edit fresh: [i128], edit in_run: [i128], edit choices
 
   // Going downward means that a total is only overwritten after its last use.
   for left in reverse 1..fresh.size {
-    invariant are_totals(fresh, choices.size) and are_totals(in_run, choices.size)
-
     if_shown = value + fresh[left - 1]
     if_run_starts = in_run[left - 1]
     if_run_grows = in_run[left]

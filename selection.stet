@@ -44,10 +44,8 @@ fn best_rows(depths: [Int], values: [Value], path: [Int], spare: Size) -> List<I
   plan = Plan(depths, values, path, spare)
   var shown = List<Int>(), row = 0, path_done = 0, lines_left: Int = spare, run_is_open = false
   while row < depths.size {
-    invariant 0 <= row <= depths.size and 0 <= path_done <= path.size and lines_left <= spare
     invariant shown.size + max(lines_left, 0) <= path_done + spare
     invariant tree.are_rows_in_order(shown, row)
-    invariant has_ancestors(depths, shown)
     invariant every above in 0..row {
       if tree.is_ancestor(depths, above, row) { shown.has(above) }
     }

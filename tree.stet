@@ -38,10 +38,6 @@ pub fn first_misplaced(depths: [Int]) -> Int? {
 
   var deepest_allowed = 0
   for row, depth in depths {
-    invariant deepest_allowed == if row == 0 { 0 } else { depths[row - 1] + 1 }
-    invariant deepest_allowed <= row
-    invariant every above in 0..row { has_place(depths, above) }
-
     if not 0 <= depth <= deepest_allowed { return row }
     deepest_allowed = depth + 1
   }
@@ -70,9 +66,7 @@ pub fn path_to(depths: [Int], row: Int) -> List<Int> {
 
   var path = List.filled(depths[row] + 1, row), depth = depths[row]
   for above in reverse 0..row {
-    invariant path.size == depths[row] + 1 and 0 <= depth < path.size and path[path.size - 1] == row
     invariant every k in above..row + 1 { depths[k] >= depth }
-    invariant depth == 0 or (above > 0 and depths[above] >= depth)
     invariant every d in depth..path.size {
       0 <= path[d] <= row
         and depths[path[d]] == d
