@@ -12,3 +12,11 @@
 4. No row is lost or counted twice: the rows that I see and the counts in the summaries add up to the whole tree.
 5. No other choice of rows that fits, and keeps those rules, is worth more than the one I get.
 6. The display doesn't flicker: a row that I saw last time keeps its place unless the alternative beats its bonus.
+
+## Other rules
+- A tree that fits is shown whole, whatever its scores. That comes before rule 5.
+- In a tree that doesn't fit, a row with a negative score counts against the total, so lines may be left unused. With no negative scores or bonus, every line is used.
+- Of choices that are worth the same, the one that shows the earlier rows wins.
+- A focus whose path doesn't fit is passed over, and the rows are chosen as if there were no focus.
+- When only some of the path's summaries fit, the last run gets a line first, and then the others from the top. A run without one is counted on the row below it, or on the last row if there's none below.
+- The bonus goes to every row that the last successful fold showed, including ancestors and the focus. Rows with the same id all get it.
