@@ -14,7 +14,7 @@
 6. The display doesn't flicker: a row that I saw last time keeps its place unless the alternative beats its bonus.
 
 ## Other rules
-- A tree that fits is shown whole, whatever its scores. That comes before rule 5.
+- Showing the whole of a tree that fits comes before rule 5, so even rows with negative scores appear.
 - In a tree that doesn't fit, a row with a negative score counts against the total, so lines may be left unused. With no negative scores or bonus, every line is used.
 - Of choices that are worth the same, the one that shows the earlier rows wins.
 - A focus whose path doesn't fit is passed over, and the rows are chosen as if there were no focus.

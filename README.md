@@ -40,7 +40,7 @@ app
 demo/main.stet is a longer example. It flattens a nested tree, and follows a build of 2,045 steps in twenty lines.
 
 ## How rows are chosen
-`fold` returns the set of rows with the highest total score that fits in `budget` lines. Each row takes a line, and so does each of its ancestors and each run of hidden rows. A row whose id the last fold showed has `bonus` added to its score, so give it the size of a change that isn't worth redrawing for. `focus` is optional, and is an index into `rows`.
+A tree that fits is shown whole. Otherwise `fold` returns the set of rows with the highest total score that fits in `budget` lines. Each row takes a line, and so does each of its ancestors and each run of hidden rows. A row whose id the last fold showed has `bonus` added to its score, so give it the size of a change that isn't worth redrawing for. `focus` is optional, and is an index into `rows`.
 
 | Line | What it is |
 |-|-|
