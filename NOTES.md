@@ -16,7 +16,7 @@
 ## Other rules
 - Showing the whole of a tree that fits comes before rule 5, so even rows with negative scores appear.
 - In a tree that doesn't fit, a row with a negative score counts against the total, so lines may be left unused. With no negative scores or bonus, every line is used.
-- Of choices that are worth the same, the one that shows the earlier rows wins.
+- Of choices that are worth the same, bonuses included, the one that keeps more of the rows that were shown last time wins, even with a bonus of 0 or less. If that's a tie too, the one that shows the earlier rows wins.
 - A focus whose path doesn't fit is passed over, and the rows are chosen as if there were no focus.
 - When only some of the path's summaries fit, the last run gets a line first, and then the others from the top. A run without one is counted on the row below it, or on the last row if there's none below.
 - The bonus goes to every row that the last successful fold showed, including ancestors and the focus. Rows with the same id all get it.

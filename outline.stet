@@ -49,7 +49,7 @@ Refusal is Shown {
 pub type Viewport<Id: Key + Copy + Owned> { bonus: Int, shown: Set<Id> }
 
 // The bonus is added to the score of each row that the last fold showed, so that small changes in
-// the scores don't make rows come and go.
+// the scores don't make rows come and go. A rival has to beat the bonus, and not just equal it.
 pub fn Viewport.new(bonus: Int) -> Viewport<Id> { Viewport { bonus, shown: Set() } }
 
 // Returns at most `budget` lines, from top to bottom. `focus` is the index of a row that has to be
@@ -94,14 +94,17 @@ pub fn Viewport.fold(edit self, rows: [Row<Id>], budget: Int, focus: Int? = none
   depths = rows.map(row => row.depth)
   if refusal(depths, budget, focus) is some(reason) { fail reason }
 
-  values = rows.map(row => @value_of(row))
+  values = rows.map(row => @value_of(row, rows.size))
   shown = selection.choose_rows(depths, values, budget, focus)
   @shown = Set.of(shown.map(index => rows[index].id))
   layout.lay_out(depths, shown, budget)
 }
 
-fn Viewport.value_of(self, row: Row<Id>) -> Value {
-  i128(row.score) + if @shown.has(row.id) { @bonus } else { 0 }
+// A row that was shown last time gets 1 on top of its bonus, so that it wins a tie. A point of
+// score is scaled to be more than all of those together, so they decide nothing else.
+fn Viewport.value_of(self, row: Row<Id>, tree_size: Size) -> Value {
+  point = i128(tree_size) + 1
+  if @shown.has(row.id) { (i128(row.score) + @bonus) * point + 1 } else { row.score * point }
 }
 
 fn refusal(depths: [Int], budget: Int, focus: Int?) -> Refusal? {

@@ -33,10 +33,35 @@ test "a shown row keeps its place until a rival beats its bonus" {
   var viewport = Viewport<Text>.new(bonus: 5)
   expect viewport.show(roots([("a", 10), ("b", 0), ("c", 9)]), 2) == ["a"]
   expect viewport.show(roots([("a", 10), ("b", 0), ("c", 14)]), 2) == ["a"]
+  expect viewport.show(roots([("a", 10), ("b", 0), ("c", 15)]), 2) == ["a"]
   expect viewport.show(roots([("a", 10), ("b", 0), ("c", 16)]), 2) == ["c"]
 
   // Only the last fold counts, so now it's c that has the bonus.
   expect viewport.show(roots([("a", 20), ("b", 0), ("c", 16)]), 2) == ["c"]
+}
+
+test "an earlier row that only equals the bonus doesn't take a shown row's place" {
+  bonus = each(5, 0, -5)
+  var viewport = Viewport<Text>.new(bonus)
+  expect viewport.show(roots([("a", 0), ("b", 0), ("c", 10)]), 2) == ["c"]
+  expect viewport.show(roots([("a", 10 + bonus), ("b", 0), ("c", 10)]), 2) == ["c"]
+  expect viewport.show(roots([("a", 11 + bonus), ("b", 0), ("c", 10)]), 2) == ["a"]
+}
+
+// Two chains of forty rows, where only the last row of each has a score.
+fn two_chains(first_score: Int, second_score: Int) -> List<Row<Int>> {
+  var rows = List.filled_by(80, id => Row { id, depth: id % 40 })
+  rows[39].score = first_score
+  rows[79].score = second_score
+  rows
+}
+
+test "many shown rows outlast a tie together, but not a single point more" {
+  var viewport = Viewport<Int>.new(bonus: 5)
+  second_chain = List.filled_by(40, depth => 40 + depth)
+  expect viewport.show(two_chains(0, 100), 41) == second_chain
+  expect viewport.show(two_chains(100 + 40 * 5, 100), 41) == second_chain
+  expect viewport.show(two_chains(101 + 40 * 5, 100), 41) == List.filled_by(40, depth => depth)
 }
 
 test "the bonus follows a row that has moved" {

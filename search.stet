@@ -4,8 +4,16 @@
 // its subtree. The best that can be done from there on depends only on the row, the lines that are
 // left, and whether a hidden run is open, since adding to an open run costs no line.
 
-// What a row is worth. The range is that of a score plus a bonus.
-pub type Value = i128 where -(1 << 64) <= it < 1 << 64
+// What showing a row adds to a choice's total.
+pub type Value = i128 where -(1 << 121) <= it <= 1 << 121
+
+// How far from 0 a value may be in a tree of this size. It leaves room to multiply a score plus a
+// bonus by more than the number of rows.
+pub spec fn value_limit(size: Int) -> Int { (size + 1) * (1 << 64) }
+
+pub spec fn are_within(values: [Value], limit: Int) -> Bool {
+  every value in values { -limit <= value <= limit }
+}
 
 // The total for a position that can't be finished with the lines that are left. It's so low that no
 // values that are added to it bring it near a real total.
@@ -22,15 +30,14 @@ type Landing { depth: Int, totals: List<i128> }
 
 // Whether there's a total for each number of lines from 0, and none is more than its lines can
 // hold.
-spec fn are_totals(totals: [i128], lines: Int) -> Bool {
-  totals.size == lines + 1
-    and every left, total in totals { impossible <= total <= left * (1 << 64) }
+spec fn are_totals(totals: [i128], lines: Int, limit: Int) -> Bool {
+  totals.size == lines + 1 and every left, total in totals { impossible <= total <= left * limit }
 }
 
-spec fn are_landings(landings: [Landing], lines: Int) -> Bool {
+spec fn are_landings(landings: [Landing], lines: Int, limit: Int) -> Bool {
   landings.size > 0
     and landings[0].depth == 0
-    and every landing in landings { are_totals(landing.totals, lines) }
+    and every landing in landings { are_totals(landing.totals, lines, limit) }
 }
 
 // The rows in `path`, one for each depth, are always shown, and `lines` is what's left after them.
@@ -38,11 +45,16 @@ spec fn are_landings(landings: [Landing], lines: Int) -> Bool {
 pub fn Plan.new(depths: [Int], values: [Value], path: [Int], lines: Size) -> Plan {
   require values.size == depths.size
   proved require every depth in depths { depth >= 0 }
+  proved require are_within(values, value_limit(depths.size))
   claim result.rows == depths.size and result.lines == lines
 
   choice_count =
     Size.of(i128(depths.size) * lines) else panic("the plan is too large for any memory")
   var choices = List.filled(choice_count, Choice.hide)
+  spec limit = value_limit(depths.size)
+  prove if depths.size > 0 {
+    every left in 0..=lines { left * limit <= 1 << 122 }
+  }
 
   // A list of totals is indexed by the lines that are left. This one is for the row below the
   // current one, with no run open.
@@ -53,7 +65,7 @@ pub fn Plan.new(depths: [Int], values: [Value], path: [Int], lines: Size) -> Pla
   var landings: List<Landing> = [Landing { depth: 0, totals: fresh }]
 
   for row in reverse 0..depths.size {
-    invariant are_totals(fresh, lines) and are_landings(landings, lines)
+    invariant are_totals(fresh, lines, limit) and are_landings(landings, lines, limit)
 
     prepare_landing(edit landings, depths[row])
     edit in_run = landings[landings.size - 1].totals
@@ -93,8 +105,12 @@ fn prepare_landing(edit landings: List<Landing>, depth: Int) {
 // replaces both with this row's, and records the choices that reach them.
 fn weigh_row(value: Value, edit fresh: [i128], edit in_run: [i128], edit choices: [Choice]) {
   require fresh.size == choices.size + 1, in_run.size == fresh.size
-  proved require are_totals(fresh, choices.size) and are_totals(in_run, choices.size)
-  claim are_totals(fresh, choices.size) and are_totals(in_run, choices.size)
+  proved require every total in fresh { impossible <= total <= 1 << 122 }
+  claim fresh[0] == impossible and in_run[0] == (old in_run)[0]
+  claim every left in 1..fresh.size {
+    fresh[left] == max(value + (old fresh)[left - 1], (old in_run)[left - 1])
+      and in_run[left] == max(value + (old fresh)[left - 1], (old in_run)[left])
+  }
 
   // Going downward means that a total is only overwritten after its last use.
   for left in reverse 1..fresh.size {

@@ -16,6 +16,7 @@ pub spec fn has_ancestors(depths: [Int], shown: [Int]) -> Bool {
 pub fn choose_rows(depths: [Int], values: [Value], budget: Int, focus: Int?) -> List<Int> {
   require values.size == depths.size, budget >= 0
   proved require tree.is_tree(depths)
+  proved require search.are_within(values, search.value_limit(depths.size))
   proved require if focus is some(row) { 0 <= row < depths.size }
   claim result.size <= budget
   claim tree.are_rows_in_order(result, depths.size)
@@ -36,6 +37,7 @@ pub fn choose_rows(depths: [Int], values: [Value], budget: Int, focus: Int?) -> 
 fn best_rows(depths: [Int], values: [Value], path: [Int], spare: Size) -> List<Int> {
   require values.size == depths.size
   proved require tree.is_tree(depths) and tree.is_path(depths, path)
+  proved require search.are_within(values, search.value_limit(depths.size))
   claim result.size <= path.size + spare
   claim tree.are_rows_in_order(result, depths.size)
   claim has_ancestors(depths, result)

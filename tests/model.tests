@@ -6,6 +6,21 @@ import random
 
 data Frame { rows: List<Row<Int>>, budget: Int, focus: Int? }
 
+// What a viewport brings to a frame: its bonus, and the ids of the rows that it showed last.
+data History { bonus: Int, ids: List<Int> = [] }
+
+// What some rows are worth, and then how many of them were shown last time, which settles a tie.
+type Merit = (Int, Int)
+
+fn with_row(merit: Merit, row: Row<Int>, history: History) -> Merit {
+  (worth, kept) = merit
+  if history.ids.has(row.id) {
+    (worth + row.score + history.bonus, kept + 1)
+  } else {
+    (worth + row.score, kept)
+  }
+}
+
 fn parent_of(rows: [Row<Int>], index: Int) -> Int? {
   rows[..index].find_last_where(row => row.depth < rows[index].depth)
 }
@@ -48,27 +63,31 @@ fn has_ancestors(rows: [Row<Int>], is_shown: [Bool]) -> Bool {
 
 // The most valuable set of rows that keeps the rules, or none if no set leaves room for its
 // summaries.
-fn best_set(frame: Frame, values: [Int]) -> List<Bool>? {
+fn best_set(frame: Frame, history: History) -> List<Bool>? {
   size = frame.rows.size
   if size <= frame.budget { return List.filled(size, true) }
 
   is_required = required_rows(frame)
-  var best: List<Bool>? = none, best_total = Int.min_value()
+  var best: List<Bool>? = none, best_merit = (Int.min_value(), 0)
 
   // The first row is the top bit, so of equal sets, the one with the earlier rows comes last.
   for bits in 0..1 << size {
     is_shown = List.filled_by(size, index => ((bits >> (size - 1 - index)) & 1) == 1)
-    var total = 0, has_required = true
+    var merit = (0, 0), has_required = true
     for index, shown in is_shown {
-      if shown { total += values[index] } else if is_required[index] { has_required = false }
+      if shown {
+        merit = with_row(merit, frame.rows[index], history)
+      } else if is_required[index] {
+        has_required = false
+      }
     }
 
-    if total >= best_total
+    if merit >= best_merit
         and has_required
         and has_ancestors(frame.rows, is_shown)
         and plain_lines(frame.rows, is_shown).size <= frame.budget {
       best = is_shown
-      best_total = total
+      best_merit = merit
     }
   }
 
@@ -103,9 +122,9 @@ fn expect_rules(frame: Frame, lines: [Line]) -> List<Bool> {
   is_shown
 }
 
-fn expect_best(frame: Frame, values: [Int], lines: [Line]) {
+fn expect_best(frame: Frame, history: History, lines: [Line]) {
   is_shown = expect_rules(frame, lines)
-  if best_set(frame, values) is some(best) {
+  if best_set(frame, history) is some(best) {
     expect lines == plain_lines(frame.rows, best)
   } else {
     expect is_shown == required_rows(frame) and lines.size == frame.budget
@@ -134,7 +153,7 @@ test "every small tree gets the best fold, for every budget and focus" {
         rows = List.filled_by(size, id => Row { id, depth: shape[id], score: scores[id] })
         frame = Frame { rows, budget, focus: if focus < size { focus } else { none } }
         var viewport = Viewport<Int>.new(bonus: 3)
-        expect_best(frame, scores, viewport.fold(rows, budget, frame.focus))
+        expect_best(frame, History { bonus: 3 }, viewport.fold(rows, budget, frame.focus))
       }
     }
   }
@@ -153,14 +172,13 @@ fn random_frame(edit rng: random.Rng, size: Size, scores_from: Int) -> Frame {
 }
 
 test "each frame gets the best fold, given what the last one showed" (seed: Int, bonus: i8) {
-  var rng = random.new(seed), viewport = Viewport<Int>.new(bonus), last_ids = List<Int>()
+  var rng = random.new(seed), viewport = Viewport<Int>.new(bonus), history = History { bonus }
   for _ in 0..4 {
     size = rng.between(6, 10)
     frame = random_frame(edit rng, size, scores_from: -3)
-    values = frame.rows.map(row => row.score + if last_ids.has(row.id) { Int(bonus) } else { 0 })
     lines = viewport.fold(frame.rows, frame.budget, frame.focus)
-    expect_best(frame, values, lines)
-    last_ids = lines.filter_map(line => line.shown_row()).map(index => frame.rows[index].id)
+    expect_best(frame, history, lines)
+    history.ids = lines.filter_map(line => line.shown_row()).map(index => frame.rows[index].id)
   }
 }
 
