@@ -1,5 +1,6 @@
-// Compares the package with a model that tries every set of rows. The model is written from SPEC.md
-// and NOTES.md, and shares no code with the package.
+// Compares the package with a model that tries every set of rows, and with a quicker one for trees
+// that have too many sets. They're written from SPEC.md and NOTES.md, and share no code with the
+// package.
 
 import outline { Line, Row, Viewport }
 import random
@@ -94,6 +95,51 @@ fn best_set(frame: Frame, history: History) -> List<Bool>? {
   best
 }
 
+// The best way to finish a display: what it adds, and the next row that it shows.
+data Ending { merit: Merit, next: Int }
+
+// Gives the same answer as `best_set`. The package decides on one row at a time, but this jumps
+// from each shown row to every row that could be the next one shown.
+fn best_set_by_jumps(frame: Frame, history: History) -> List<Bool>? {
+  size = frame.rows.size
+  if size <= frame.budget { return List.filled(size, true) }
+
+  is_required = required_rows(frame)
+  parents = List.filled_by(size, index => parent_of(frame.rows, index) else -1)
+  merits = frame.rows.map(row => with_row((0, 0), row, history))
+
+  // These are indexed by the position just past a shown row, and then by the lines that are left.
+  var endings = List.filled(size + 1, List.filled<Ending?>(frame.budget + 1, none))
+  for from in reverse 0..=size {
+    furthest = from + (is_required[from..].find(true) else size - from)
+
+    // Of equal endings, the one with the earliest next row comes last.
+    for next in reverse from..=furthest {
+      if next < size and parents[next] >= from { continue }
+      cost = Int(next > from) + Int(next < size)
+      for left in cost..=frame.budget {
+        var merit = (0, 0)
+        if next < size {
+          rest = endings[next + 1][left - cost] else continue
+          merit = (merits[next].0 + rest.merit.0, merits[next].1 + rest.merit.1)
+        }
+
+        if endings[from][left] is some(best) and best.merit > merit { continue }
+        endings[from][left] = Ending { merit, next }
+      }
+    }
+  }
+
+  var is_shown = List<Bool>(), left = frame.budget
+  loop {
+    ending = try endings[is_shown.size][left]
+    left -= Int(ending.next > is_shown.size) + 1
+    is_shown.grow_to(ending.next, false)
+    if ending.next == size { return is_shown }
+    is_shown.push(true)
+  }
+}
+
 // Reads the lines as a user would, and returns which rows they show.
 fn expect_rules(frame: Frame, lines: [Line]) -> List<Bool> {
   var is_shown = List<Bool>()
@@ -124,8 +170,11 @@ fn expect_rules(frame: Frame, lines: [Line]) -> List<Bool> {
 
 fn expect_best(frame: Frame, history: History, lines: [Line]) {
   is_shown = expect_rules(frame, lines)
-  if best_set(frame, history) is some(best) {
-    expect lines == plain_lines(frame.rows, best)
+  best = best_set_by_jumps(frame, history)
+  if frame.rows.size <= 10 { expect best == best_set(frame, history) }
+
+  if best is some(set) {
+    expect lines == plain_lines(frame.rows, set)
   } else {
     expect is_shown == required_rows(frame) and lines.size == frame.budget
   }
@@ -176,6 +225,20 @@ test "each frame gets the best fold, given what the last one showed" (seed: Int,
   for _ in 0..4 {
     size = rng.between(6, 10)
     frame = random_frame(edit rng, size, scores_from: -3)
+    lines = viewport.fold(frame.rows, frame.budget, frame.focus)
+    expect_best(frame, history, lines)
+    history.ids = lines.filter_map(line => line.shown_row()).map(index => frame.rows[index].id)
+  }
+}
+
+test "a tall display gets the best fold too" (seed: Int, bonus: u8) {
+  set_time_limit(120s)
+
+  // A small bonus is often tied with.
+  var history = History { bonus: bonus % 4 }
+  var rng = random.new(seed), viewport = Viewport<Int>.new(history.bonus)
+  for (size, budget) in [(300, 50), (200, 20), (160, rng.between(60, 140))] {
+    frame = Frame { ..random_frame(edit rng, size, scores_from: -3), budget }
     lines = viewport.fold(frame.rows, frame.budget, frame.focus)
     expect_best(frame, history, lines)
     history.ids = lines.filter_map(line => line.shown_row()).map(index => frame.rows[index].id)
