@@ -50,7 +50,11 @@ pub type Viewport<Id: Key + Copy + Owned> { bonus: Int, shown: Set<Id> }
 
 // The bonus is added to the score of each row that the last fold showed, so that small changes in
 // the scores don't make rows come and go. A rival has to beat the bonus, and not just equal it.
-pub fn Viewport.new(bonus: Int) -> Viewport<Id> { Viewport { bonus, shown: Set() } }
+pub fn Viewport.new(bonus: Int) -> Viewport<Id> {
+  claim result.bonus == bonus and result.shown.is_empty()
+
+  Viewport { bonus, shown: Set() }
+}
 
 // Returns at most `budget` lines, from top to bottom. `focus` is the index of a row that has to be
 // among them if it and its ancestors fit. A refused call leaves the viewport as it was.
@@ -64,6 +68,14 @@ pub fn Viewport.fold(edit self, rows: [Row<Id>], budget: Int, focus: Int? = none
       and (if focus is some(index) { 0 <= index < rows.size } else { true })
       and (budget >= 1 or (budget == 0 and rows.is_empty())))
   claim if fails { identical(self, old self) }
+
+  // A refusal names something that really is wrong.
+  claim if fails :misplaced_row(index) {
+    0 <= index < rows.size and not tree.has_place(tree_depths, index)
+  }
+
+  claim if fails :no_such_focus(index) { focus == index and not 0 <= index < rows.size }
+  claim if fails :no_room(lines) { lines == budget and budget < min(rows.size, 1) }
 
   claim if succeeds { result.size <= budget }
 
@@ -89,6 +101,19 @@ pub fn Viewport.fold(edit self, rows: [Row<Id>], budget: Int, focus: Int? = none
   claim if succeeds { layout.covers(result, rows.size) }
   claim if succeeds {
     every line in result { layout.is_indented(line, tree_depths) }
+  }
+
+  // A tree that fits is shown whole.
+  claim if succeeds and rows.size <= budget {
+    every index in 0..rows.size { layout.shows(result, index) }
+  }
+
+  // The viewport remembers just the rows that it showed, and keeps its bonus.
+  claim @bonus == old @bonus
+  claim if succeeds {
+    every id: Id {
+      @shown.has(id) == any index, row in rows { row.id == id and layout.shows(result, index) }
+    }
   }
 
   depths = rows.map(row => row.depth)

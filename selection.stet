@@ -22,6 +22,9 @@ pub fn choose_rows(depths: [Int], values: [Value], budget: Int, focus: Int?) -> 
   claim tree.are_rows_in_order(result, depths.size)
   claim has_ancestors(depths, result)
   claim if focus is some(row) and depths[row] < budget { result.has(row) }
+  claim if depths.size <= budget {
+    every row in 0..depths.size { result.has(row) }
+  }
 
   if depths.size <= budget { return List.filled_by(depths.size, row => row) }
 
