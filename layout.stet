@@ -80,16 +80,66 @@ pub spec fn is_indented(line: Line, depths: [Int]) -> Bool {
     }
 }
 
+pub spec fn shown_rows(lines: [Line]) -> [Int] { lines.filter_map(line => line.shown_row()) }
+
+// Whether no hidden run is split between two lines: wherever they meet, one side is a shown row.
+pub spec fn keeps_runs_whole(lines: [Line]) -> Bool {
+  every i in 1..lines.size {
+    lines[i - 1].shown_row() == lines[i - 1].end() - 1 or lines[i].shown_row() == lines[i].start()
+  }
+}
+
+pub spec fn is_crowded(lines: [Line]) -> Bool {
+  any line in lines { line is :crowded(_, _, _, _) }
+}
+
+// Whether the row above this one is hidden, so that hiding this one too would take no line.
+pub spec fn follows_hidden(shown: [Int], row: Int) -> Bool { row > 0 and not shown.has(row - 1) }
+
+// The lines that the rows in `from..end` take: one for each that's shown or starts a hidden run.
+pub spec fn lines_taken(shown: [Int], from: Int, end: Int) -> Int {
+  range_list(from, end).count(row => shown.has(row) or not follows_hidden(shown, row))
+}
+
+pub proof fn hidden_run_takes_one_line(shown: [Int], from: Int, end: Int) {
+  require 0 <= from <= end, every row in from..end { not shown.has(row) }
+  claim lines_taken(shown, from, end) == Int(from < end and not follows_hidden(shown, from))
+  decreases end - from
+
+  if from < end { hidden_run_takes_one_line(shown, from, end - 1) }
+}
+
+// Going from one shown row to the next takes a line, and another if there are rows between them.
+proof fn lines_to_next_row(shown: [Int], size: Int, done: Int, next: Int) {
+  require tree.are_rows_in_order(shown, size), 0 <= done <= shown.size, size >= 0
+  require next == if done == 0 { 0 } else { shown[done - 1] + 1 }
+  claim if done < shown.size {
+    lines_taken(shown, 0, shown[done] + 1)
+      == lines_taken(shown, 0, next) + Int(shown[done] > next) + 1
+  } else {
+    lines_taken(shown, 0, size) == lines_taken(shown, 0, next) + Int(size > next)
+  }
+
+  hidden_run_takes_one_line(shown, next, shown.get(done) else size)
+}
+
 // The number of lines that these rows take if every hidden run has a line of its own.
 pub fn lines_needed(shown: [Int], tree_size: Int) -> Int {
-  proved require tree.are_rows_in_order(shown, tree_size)
+  proved require tree.are_rows_in_order(shown, tree_size) and tree_size >= 0
+  claim result == lines_taken(shown, 0, tree_size)
 
   var lines = shown.size, next = 0
-  for row in shown {
+  for done, row in shown {
+    invariant next == if done == 0 { 0 } else { shown[done - 1] + 1 }
+    invariant lines == lines_taken(shown, 0, next) + shown.size - done
+
+    proof lines_to_next_row(shown, tree_size, done, next)
+
     if row > next { lines += 1 }
     next = row + 1
   }
 
+  proof lines_to_next_row(shown, tree_size, shown.size, next)
   if next < tree_size { lines + 1 } else { lines }
 }
 
@@ -106,6 +156,9 @@ pub fn lay_out(depths: [Int], shown: [Int], budget: Int) -> List<Line> {
   }
 
   claim every line in result { is_indented(line, depths) }
+  claim shown_rows(result) == shown and keeps_runs_whole(result)
+  claim result.size == min(lines_taken(shown, 0, depths.size), budget)
+  claim is_crowded(result) == (lines_taken(shown, 0, depths.size) > budget)
 
   tail_start = if shown.last() is some(last) { last + 1 } else { 0 }
   tail_count = depths.size - tail_start
@@ -127,6 +180,18 @@ pub fn lay_out(depths: [Int], shown: [Int], budget: Int) -> List<Line> {
     invariant spare >= 0 and lines.size + spare + Int(tail_has_line) == budget - (shown.size - done)
     invariant covers(lines, covered) and total_rows(lines) == covered
     invariant every i in 0..done { shows(lines, shown[i]) }
+    invariant shown_rows(lines) == shown[..done] and keeps_runs_whole(lines)
+    invariant if done == 0 {
+      lines.is_empty()
+    } else {
+      lines[lines.size - 1].shown_row() == next - 1
+    }
+
+    invariant lines.size == lines_taken(shown, 0, next)
+      or (lines.size < lines_taken(shown, 0, next) and spare == 0)
+    invariant is_crowded(lines) == (lines.size < lines_taken(shown, 0, next) or covered > next)
+
+    proof lines_to_next_row(shown, depths.size, done, next)
 
     if row > next and spare > 0 {
       lines.push(summarize(depths, next, row))
@@ -139,6 +204,7 @@ pub fn lay_out(depths: [Int], shown: [Int], budget: Int) -> List<Line> {
     next = row + 1
   }
 
+  proof lines_to_next_row(shown, depths.size, shown.size, next)
   if tail_has_line { lines.push(summarize(depths, tail_start, depths.size)) }
   lines
 }

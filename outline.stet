@@ -103,6 +103,14 @@ pub fn Viewport.fold(edit self, rows: [Row<Id>], budget: Int, focus: Int? = none
     every line in result { layout.is_indented(line, tree_depths) }
   }
 
+  // Each hidden run is counted in one place. That's a summary of its own, unless the rows that are
+  // shown leave too few lines, and then every line is used.
+  claim if succeeds { layout.keeps_runs_whole(result) }
+  claim if succeeds {
+    needed = layout.lines_taken(layout.shown_rows(result), 0, rows.size)
+    result.size == min(needed, budget) and layout.is_crowded(result) == (needed > budget)
+  }
+
   // A tree that fits is shown whole.
   claim if succeeds and rows.size <= budget {
     every index in 0..rows.size { layout.shows(result, index) }
