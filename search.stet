@@ -4,6 +4,10 @@
 // its subtree. The best that can be done from there on depends only on the row, the lines that are
 // left, and whether a hidden run is open, since adding to an open run costs no line.
 
+part proofs/search
+
+import ./tree
+
 // What showing a row adds to a choice's total.
 pub type Value = i128 where -(1 << 121) <= it <= 1 << 121
 
@@ -17,9 +21,46 @@ pub spec fn are_within(values: [Value], limit: Int) -> Bool {
 
 // The total for a position that can't be finished with the lines that are left. It's so low that no
 // values that are added to it bring it near a real total.
-const impossible: i128 = -(1 << 126)
+pub const impossible: i128 = -(1 << 126)
+
+// What a search is given. The rows in `path` are shown whatever they're worth, and their lines are
+// already paid for.
+pub spec data Problem { depths: List<Int>, values: List<Value>, path: List<Int> }
+
+pub spec fn Problem.is_on_path(self, row: Int) -> Bool {
+  0 <= row < @depths.size and @path.get(@depths[row]) == row
+}
+
+// The recurrence that a plan solves: the best total from this row on, leaving out the path.
+pub spec fn Problem.best(self, row: Int, left: Int, run_is_open: Bool) -> Int {
+  claim result >= impossible
+  decreases @depths.size - row
+
+  if not 0 <= row < min(@depths.size, @values.size) { return 0 }
+  if @is_on_path(row) { return @best(row + 1, left, false) }
+  if left <= 0 and not run_is_open { return impossible }
+
+  past_subtree = tree.next_no_deeper(@depths, row + 1, @depths[row])
+  if_hidden = @best(past_subtree, left - Int(not run_is_open), true)
+  if left <= 0 {
+    if_hidden
+  } else {
+    max(@values[row] + @best(row + 1, left - 1, false), if_hidden)
+  }
+}
+
+// Whether there's a line for this row, and showing it leads to the best total.
+pub spec fn Problem.is_worth_showing(self, row: Int, left: Int, run_is_open: Bool) -> Bool {
+  0 <= row < @values.size
+    and left > 0
+    and @values[row] + @best(row + 1, left - 1, false) == @best(row, left, run_is_open)
+}
 
 type Choice = show | hide | hide_if_run_is_open
+
+spec fn Choice.shows(self, run_is_open: Bool) -> Bool {
+  self is :show or (self is :hide_if_run_is_open and not run_is_open)
+}
 
 // The best choice at each row, for each number of lines that may be left there, from 1 to `lines`.
 pub type Plan { pub readonly rows: Size, pub readonly lines: Size, choices: List<Choice> }
@@ -28,16 +69,9 @@ pub type Plan { pub readonly rows: Size, pub readonly lines: Size, choices: List
 // A later row where a hidden run could carry on, and the best totals from there if it does.
 type Landing { depth: Int, totals: List<i128> }
 
-// Whether there's a total for each number of lines from 0, and none is more than its lines can
-// hold.
-spec fn are_totals(totals: [i128], lines: Int, limit: Int) -> Bool {
-  totals.size == lines + 1 and every left, total in totals { impossible <= total <= left * limit }
-}
-
-spec fn are_landings(landings: [Landing], lines: Int, limit: Int) -> Bool {
-  landings.size > 0
-    and landings[0].depth == 0
-    and every landing in landings { are_totals(landing.totals, lines, limit) }
+// Whether every choice in the plan is the one that the recurrence makes.
+pub spec fn Plan.solves(self, problem: Problem) -> Bool {
+  @rows == problem.depths.size and solve_from(@choices, @lines, problem, 0)
 }
 
 // The rows in `path`, one for each depth, are always shown, and `lines` is what's left after them.
@@ -47,10 +81,12 @@ pub fn Plan.new(depths: [Int], values: [Value], path: [Int], lines: Size) -> Pla
   proved require every depth in depths { depth >= 0 }
   proved require are_within(values, value_limit(depths.size))
   claim result.rows == depths.size and result.lines == lines
+  claim result.solves(Problem { depths, values, path })
 
   choice_count =
     Size.of(i128(depths.size) * lines) else panic("the plan is too large for any memory")
   var choices = List.filled(choice_count, Choice.hide)
+  spec problem = Problem { depths, values, path }
   spec limit = value_limit(depths.size)
   prove if depths.size > 0 {
     every left in 0..=lines { left * limit <= 1 << 122 }
@@ -66,15 +102,32 @@ pub fn Plan.new(depths: [Int], values: [Value], path: [Int], lines: Size) -> Pla
 
   for row in reverse 0..depths.size {
     invariant are_totals(fresh, lines, limit) and are_landings(landings, lines, limit)
+    invariant are_best(fresh, problem, row, false) and are_landings_for(landings, problem, row)
+    invariant solve_from(choices, lines, problem, row)
 
+    spec landings_before = landings
+    spec choices_before = choices
     prepare_landing(edit landings, depths[row])
+    spec shallower = landings[..landings.size - 1]
     edit in_run = landings[landings.size - 1].totals
+    spec past_subtree = tree.next_no_deeper(depths, row + 1, depths[row])
+    prove are_best(in_run, problem, past_subtree, true)
     if path.get(depths[row]) == row {
       // Every choice includes this row, so its value decides nothing. It only ends an open run.
       in_run.copy_from(fresh)
     } else {
+      prove every left in 1..=lines { in_run[left - 1] <= in_run[left] } by {
+        another_line_never_hurts(problem, past_subtree, left - 1, true)
+      }
+
       weigh_row(values[row], edit fresh, edit in_run, edit choices[row * lines..(row + 1) * lines])
     }
+
+    prove are_best(fresh, problem, row, false) and are_best(in_run, problem, row, true)
+    prove are_choices_for(choices[row * lines..(row + 1) * lines], problem, row)
+    prove landings[..landings.size - 1] == shallower
+    proof landings_move_up(landings_before, landings, problem, row)
+    proof choices_move_up(choices_before, choices, lines, problem, row)
   }
 
   Plan { rows: depths.size, lines, choices }
@@ -83,6 +136,11 @@ pub fn Plan.new(depths: [Int], values: [Value], path: [Int], lines: Size) -> Pla
 // Whether showing a row that's not on the path leads to the best total.
 pub fn Plan.shows(self, row: Int, lines_left: Int, run_is_open: Bool) -> Bool {
   require 0 <= row < @rows, 1 <= lines_left <= @lines
+  claim every problem: Problem {
+    if @solves(problem) and not problem.is_on_path(row) {
+      result == problem.is_worth_showing(row, lines_left, run_is_open)
+    }
+  }
 
   match @choices[row * @lines + lines_left - 1] {
     :show => true
@@ -94,8 +152,20 @@ pub fn Plan.shows(self, row: Int, lines_left: Int, run_is_open: Bool) -> Bool {
 // Makes the last landing one at this depth, with the totals that hiding a row there leads to.
 fn prepare_landing(edit landings: List<Landing>, depth: Int) {
   require depth >= 0, landings.size > 0 and landings[0].depth == 0
+  claim landings.size > 0 and landings[landings.size - 1].depth == depth
+  claim landings[landings.size - 1].totals == totals_at(old landings, depth)
+  claim every above in 0..depth {
+    totals_at(landings[..landings.size - 1], above) == totals_at(old landings, above)
+  }
 
-  while landings[landings.size - 1].depth > depth { _ = landings.pop() }
+  while landings[landings.size - 1].depth > depth {
+    invariant every above in 0..=depth {
+      totals_at(landings, above) == totals_at(old landings, above)
+    }
+
+    _ = landings.pop()
+  }
+
   if landings[landings.size - 1].depth < depth {
     landings.push(Landing { depth, totals: landings[landings.size - 1].totals })
   }
@@ -106,10 +176,16 @@ fn prepare_landing(edit landings: List<Landing>, depth: Int) {
 fn weigh_row(value: Value, edit fresh: [i128], edit in_run: [i128], edit choices: [Choice]) {
   require fresh.size == choices.size + 1, in_run.size == fresh.size
   proved require every total in fresh { impossible <= total <= 1 << 122 }
+  proved require every left in 1..in_run.size { in_run[left - 1] <= in_run[left] }
   claim fresh[0] == impossible and in_run[0] == (old in_run)[0]
   claim every left in 1..fresh.size {
     fresh[left] == max(value + (old fresh)[left - 1], (old in_run)[left - 1])
       and in_run[left] == max(value + (old fresh)[left - 1], (old in_run)[left])
+  }
+
+  claim every i, choice in choices {
+    choice.shows(false) == (value + (old fresh)[i] == fresh[i + 1])
+      and choice.shows(true) == (value + (old fresh)[i] == in_run[i + 1])
   }
 
   // Going downward means that a total is only overwritten after its last use.

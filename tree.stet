@@ -31,6 +31,18 @@ pub spec fn are_rows_in_order(indexes: [Int], end: Int) -> Bool {
   }
 }
 
+// The first row at or after `from` that's no deeper than `depth`, or else the end of the tree.
+pub spec fn next_no_deeper(depths: [Int], from: Int, depth: Int) -> Int {
+  require 0 <= from <= depths.size
+  claim from <= result <= depths.size
+  claim every k in from..result { depths[k] > depth }
+  claim result == depths.size or depths[result] <= depth
+  decreases depths.size - from
+
+  if from == depths.size or depths[from] <= depth { return from }
+  next_no_deeper(depths, from + 1, depth)
+}
+
 // Returns the first row whose depth leaves it with no place in the tree.
 pub fn first_misplaced(depths: [Int]) -> Int? {
   claim (result is none) == is_tree(depths)
@@ -48,6 +60,7 @@ pub fn first_misplaced(depths: [Int]) -> Int? {
 // Returns the position just past the row's last descendant.
 pub fn subtree_end(depths: [Int], row: Int) -> Int {
   require 0 <= row < depths.size
+  claim result == next_no_deeper(depths, row + 1, depths[row])
   claim row < result <= depths.size
   claim every k in row + 1..result { depths[k] > depths[row] }
   claim result == depths.size or depths[result] <= depths[row]
