@@ -81,6 +81,7 @@ pub fn Plan.new(depths: [Int], values: [Value], path: [Int], lines: Size) -> Pla
   proved require every depth in depths { depth >= 0 }
   proved require are_within(values, value_limit(depths.size))
   claim result.rows == depths.size and result.lines == lines
+  claim depths.size * lines <= 1 << 56
   claim result.solves(Problem { depths, values, path })
 
   choice_count =

@@ -1,7 +1,9 @@
 // Chooses the rows to show.
 
+part proofs/selection
+
 import ./layout
-import ./search { Plan, Value }
+import ./search { Plan, Problem, Value }
 import ./tree
 
 pub spec fn has_ancestors(depths: [Int], shown: [Int]) -> Bool {
@@ -10,6 +12,23 @@ pub spec fn has_ancestors(depths: [Int], shown: [Int]) -> Bool {
       if tree.is_ancestor(depths, above, row) { shown.has(above) }
     }
   }
+}
+
+// Whether these rows have their ancestors, include a focus whose path fits, and fit the budget with
+// a line for each summary.
+pub spec fn is_allowed(shown: [Int], depths: [Int], budget: Int, focus: Int?) -> Bool {
+  has_ancestors(depths, shown)
+    and (if focus is some(row) and 0 <= row < depths.size and depths[row] < budget {
+      shown.has(row)
+    })
+    and layout.lines_taken(shown, 0, depths.size) <= budget
+}
+
+// The total value of the shown rows, from this one on.
+pub spec fn total(values: [Value], shown: [Int], from: Int) -> Int {
+  require from >= 0
+
+  range_list(from, values.size).sum(row => if shown.has(row) { values[row] } else { 0 })
 }
 
 // Returns the indexes of the rows to show, in ascending order.
@@ -26,9 +45,23 @@ pub fn choose_rows(depths: [Int], values: [Value], budget: Int, focus: Int?) -> 
     every row in 0..depths.size { result.has(row) }
   }
 
+  claim every rival: List<Int> {
+    if depths.size > budget and is_allowed(rival, depths, budget, focus) {
+      layout.lines_taken(result, 0, depths.size) <= budget
+        and total(values, rival, 0) <= total(values, result, 0)
+    }
+  }
+
   if depths.size <= budget { return List.filled_by(depths.size, row => row) }
 
   path = if focus is some(row) and depths[row] < budget { tree.path_to(depths, row) } else { [] }
+
+  prove every rival: List<Int> {
+    if is_allowed(rival, depths, budget, focus) {
+      extends(rival, depths, path)
+        and layout.lines_taken(path, 0, depths.size) <= layout.lines_taken(rival, 0, depths.size)
+    }
+  }
 
   // Another row never saves a line, so if the path leaves no room for its own summaries, there's
   // nothing more to choose.
@@ -40,12 +73,21 @@ pub fn choose_rows(depths: [Int], values: [Value], budget: Int, focus: Int?) -> 
 fn best_rows(depths: [Int], values: [Value], path: [Int], spare: Size) -> List<Int> {
   require values.size == depths.size
   proved require tree.is_tree(depths) and tree.is_path(depths, path)
+  proved require layout.lines_taken(path, 0, depths.size) <= path.size + spare
   proved require search.are_within(values, search.value_limit(depths.size))
   claim result.size <= path.size + spare
   claim tree.are_rows_in_order(result, depths.size)
   claim has_ancestors(depths, result)
   claim every row in path { result.has(row) }
+  claim layout.lines_taken(result, 0, depths.size) <= path.size + spare
+  claim every rival: List<Int> {
+    if extends(rival, depths, path)
+        and layout.lines_taken(rival, 0, depths.size) <= path.size + spare {
+      total(values, rival, 0) <= total(values, result, 0)
+    }
+  }
 
+  spec problem = Problem { depths, values, path }
   plan = Plan(depths, values, path, spare)
   var shown = List<Int>(), row = 0, path_done = 0, lines_left: Int = spare, run_is_open = false
   while row < depths.size {
@@ -57,8 +99,10 @@ fn best_rows(depths: [Int], values: [Value], path: [Int], spare: Size) -> List<I
 
     invariant every depth in 0..path_done { path[depth] < row and shown.has(path[depth]) }
     invariant path_done == path.size or row <= path[path_done]
+    invariant shown + walk(problem, row, lines_left, run_is_open) == walk(problem, 0, spare, false)
 
     is_on_path = path.get(path_done) == row
+    prove is_on_path == problem.is_on_path(row)
     if is_on_path or (lines_left > 0 and plan.shows(row, lines_left, run_is_open)) {
       if is_on_path { path_done += 1 } else { lines_left -= 1 }
       shown.push(row)
@@ -71,5 +115,6 @@ fn best_rows(depths: [Int], values: [Value], path: [Int], spare: Size) -> List<I
     }
   }
 
+  proof walk_is_best(problem, shown, spare)
   shown
 }
