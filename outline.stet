@@ -9,6 +9,8 @@ pub module
 must only panic explicitly
 must terminate
 
+part proofs/outline
+
 import ./layout
 import ./search { Value }
 import ./selection
@@ -56,11 +58,31 @@ pub fn Viewport.new(bonus: Int) -> Viewport<Id> {
   Viewport { bonus, shown: Set() }
 }
 
+// The total score of the rows at these indexes.
+spec fn total_score<Id: Key + Copy + Owned>(rows: [Row<Id>], chosen: [Int]) -> Int {
+  range_list(0, rows.size).sum(index => if chosen.has(index) { rows[index].score } else { 0 })
+}
+
+// How many of the rows at these indexes were shown last time.
+spec fn Viewport.kept(self, rows: [Row<Id>], chosen: [Int]) -> Int {
+  range_list(0, rows.size).count(index => chosen.has(index) and @shown.has(rows[index].id))
+}
+
+// Whether these are the indexes of just the rows that were shown last time.
+spec fn Viewport.showed(self, rows: [Row<Id>], indexes: [Int]) -> Bool {
+  every index, row in rows { indexes.has(index) == @shown.has(row.id) }
+}
+
+spec fn Viewport.worth(self, rows: [Row<Id>], chosen: [Int]) -> Int {
+  total_score(rows, chosen) + @bonus * @kept(rows, chosen)
+}
+
 // Returns at most `budget` lines, from top to bottom. `focus` is the index of a row that has to be
 // among them if it and its ancestors fit. A refused call leaves the viewport as it was.
 pub fn Viewport.fold(edit self, rows: [Row<Id>], budget: Int, focus: Int? = none) -> List<Line>
     fails Refusal {
   spec tree_depths = rows.map(row => row.depth)
+  spec before = old self
 
   // Only bad input is refused.
   claim succeeds
@@ -111,6 +133,42 @@ pub fn Viewport.fold(edit self, rows: [Row<Id>], budget: Int, focus: Int? = none
     result.size == min(needed, budget) and layout.is_crowded(result) == (needed > budget)
   }
 
+  // Lines are only crowded if no choice leaves room for its summaries, and they then show nothing
+  // but the focus and its ancestors.
+  claim if succeeds and layout.is_crowded(result) {
+    (every rival: List<Int> { not selection.is_allowed(rival, tree_depths, budget, focus) })
+      and every row in layout.shown_rows(result) {
+        focus is some(index) and (row == index or tree.is_ancestor(tree_depths, row, index))
+      }
+  }
+
+  // No other choice is worth more, and one that keeps more of the last fold's rows is worth less.
+  claim if succeeds and rows.size > budget {
+    chosen = layout.shown_rows(result)
+    every rival: List<Int> {
+      if selection.is_allowed(rival, tree_depths, budget, focus) {
+        before.worth(rows, rival) <= before.worth(rows, chosen)
+          and if before.kept(rows, rival) > before.kept(rows, chosen) {
+            before.worth(rows, rival) < before.worth(rows, chosen)
+          }
+      }
+    }
+  }
+
+  // No flicker: if just the same rows could be shown again, none of them goes unless the scores
+  // rise by more than the bonus for each one that does.
+  claim if succeeds and rows.size > budget {
+    chosen = layout.shown_rows(result)
+    every same: List<Int> {
+      dropped = before.kept(rows, same) - before.kept(rows, chosen)
+      if before.showed(rows, same) and selection.is_allowed(same, tree_depths, budget, focus) {
+        (every index in 0..rows.size {
+          if same.has(index) { chosen.has(index) }
+        }) or total_score(rows, chosen) > total_score(rows, same) + before.bonus * dropped
+      }
+    }
+  }
+
   // A tree that fits is shown whole.
   claim if succeeds and rows.size <= budget {
     every index in 0..rows.size { layout.shows(result, index) }
@@ -129,13 +187,42 @@ pub fn Viewport.fold(edit self, rows: [Row<Id>], budget: Int, focus: Int? = none
 
   values = rows.map(row => @value_of(row, rows.size))
   shown = selection.choose_rows(depths, values, budget, focus)
-  @shown = Set.of(shown.map(index => rows[index].id))
-  layout.lay_out(depths, shown, budget)
+  prove every rival: List<Int> { ranks_alike(self, rows, values, rival, shown) } by {
+    totals_rank_by_worth(self, rows, values, rival, shown)
+  }
+
+  prove every same: List<Int> {
+    if @showed(rows, same) and @kept(rows, same) <= @kept(rows, shown) {
+      every index in 0..rows.size {
+        if same.has(index) { shown.has(index) }
+      }
+    }
+  } by {
+    equal_count_drops_none(self, rows, same, shown)
+  }
+
+  @shown = ids_at(rows, shown)
+  lines = layout.lay_out(depths, shown, budget)
+
+  // This carries what's known about the chosen rows over to the lines.
+  prove every index: Int { layout.shows(lines, index) == shown.has(index) }
+  lines
+}
+
+fn ids_at<Id: Key + Copy + Owned>(rows: [Row<Id>], indexes: [Int]) -> Set<Id> {
+  proved require tree.are_rows_in_order(indexes, rows.size)
+  claim every id: Id {
+    result.has(id) == any index, row in rows { row.id == id and indexes.has(index) }
+  }
+
+  Set.of(indexes.map(index => rows[index].id))
 }
 
 // A row that was shown last time gets 1 on top of its bonus, so that it wins a tie. A point of
 // score is scaled to be more than all of those together, so they decide nothing else.
 fn Viewport.value_of(self, row: Row<Id>, tree_size: Size) -> Value {
+  claim result == @scaled_value(row, tree_size + 1)
+
   point = i128(tree_size) + 1
   if @shown.has(row.id) { (i128(row.score) + @bonus) * point + 1 } else { row.score * point }
 }

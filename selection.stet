@@ -45,6 +45,12 @@ pub fn choose_rows(depths: [Int], values: [Value], budget: Int, focus: Int?) -> 
     every row in 0..depths.size { result.has(row) }
   }
 
+  claim if layout.lines_taken(result, 0, depths.size) > budget {
+    every row in result {
+      focus is some(last) and (row == last or tree.is_ancestor(depths, row, last))
+    }
+  }
+
   claim every rival: List<Int> {
     if depths.size > budget and is_allowed(rival, depths, budget, focus) {
       layout.lines_taken(result, 0, depths.size) <= budget
