@@ -133,6 +133,11 @@ pub fn Viewport.fold(edit self, rows: [Row<Id>], budget: Int, focus: Int? = none
     result.size == min(needed, budget) and layout.is_crowded(result) == (needed > budget)
   }
 
+  // The claims below compare the result with every allowed choice, and it's one of them itself.
+  claim if succeeds and not layout.is_crowded(result) {
+    selection.is_allowed(layout.shown_rows(result), tree_depths, budget, focus)
+  }
+
   // Lines are only crowded if no choice leaves room for its summaries, and they then show nothing
   // but the focus and its ancestors.
   claim if succeeds and layout.is_crowded(result) {
@@ -155,6 +160,18 @@ pub fn Viewport.fold(edit self, rows: [Row<Id>], budget: Int, focus: Int? = none
     }
   }
 
+  // If that's a tie too, the earlier rows win.
+  claim if succeeds and rows.size > budget {
+    chosen = layout.shown_rows(result)
+    every rival: List<Int> {
+      if selection.is_allowed(rival, tree_depths, budget, focus)
+          and before.worth(rows, rival) == before.worth(rows, chosen)
+          and before.kept(rows, rival) == before.kept(rows, chosen) {
+        selection.is_earliest(chosen, rival, rows.size)
+      }
+    }
+  }
+
   // No flicker: if just the same rows could be shown again, none of them goes unless the scores
   // rise by more than the bonus for each one that does.
   claim if succeeds and rows.size > budget {
@@ -167,6 +184,11 @@ pub fn Viewport.fold(edit self, rows: [Row<Id>], budget: Int, focus: Int? = none
         }) or total_score(rows, chosen) > total_score(rows, same) + before.bonus * dropped
       }
     }
+  }
+
+  // No line is left blank while a row is hidden, unless a score or the bonus is negative.
+  claim if succeeds and before.bonus >= 0 and rows.all(row => row.score >= 0) {
+    result.size == min(rows.size, budget)
   }
 
   // A tree that fits is shown whole.
@@ -199,6 +221,14 @@ pub fn Viewport.fold(edit self, rows: [Row<Id>], budget: Int, focus: Int? = none
     }
   } by {
     equal_count_drops_none(self, rows, same, shown)
+  }
+
+  prove if rows.size > budget and @bonus >= 0 and rows.all(row => row.score >= 0) {
+    layout.lines_taken(shown, 0, rows.size) >= budget
+  } by {
+    if layout.lines_taken(shown, 0, rows.size) <= budget {
+      selection.best_rows_fill_the_budget(depths, values, budget, focus, shown)
+    }
   }
 
   @shown = ids_at(rows, shown)

@@ -31,6 +31,20 @@ pub spec fn total(values: [Value], shown: [Int], from: Int) -> Int {
   range_list(from, values.size).sum(row => if shown.has(row) { values[row] } else { 0 })
 }
 
+// Whether `a` has the first row that only one of the two has, if there is such a row.
+pub spec fn is_earliest(a: [Int], b: [Int], size: Int) -> Bool {
+  every row in 0..size {
+    if b.has(row) and every above in 0..row { a.has(above) == b.has(above) } { a.has(row) }
+  }
+}
+
+// Whether the shown rows have a higher total than the rival, or the same total and earlier rows.
+pub spec fn wins(values: [Value], shown: [Int], rival: [Int]) -> Bool {
+  total(values, shown, 0) > total(values, rival, 0)
+    or (total(values, shown, 0) == total(values, rival, 0)
+      and is_earliest(shown, rival, values.size))
+}
+
 // Returns the indexes of the rows to show, in ascending order.
 pub fn choose_rows(depths: [Int], values: [Value], budget: Int, focus: Int?) -> List<Int> {
   require values.size == depths.size, budget >= 0
@@ -53,8 +67,7 @@ pub fn choose_rows(depths: [Int], values: [Value], budget: Int, focus: Int?) -> 
 
   claim every rival: List<Int> {
     if depths.size > budget and is_allowed(rival, depths, budget, focus) {
-      layout.lines_taken(result, 0, depths.size) <= budget
-        and total(values, rival, 0) <= total(values, result, 0)
+      layout.lines_taken(result, 0, depths.size) <= budget and wins(values, result, rival)
     }
   }
 
@@ -89,7 +102,7 @@ fn best_rows(depths: [Int], values: [Value], path: [Int], spare: Size) -> List<I
   claim every rival: List<Int> {
     if extends(rival, depths, path)
         and layout.lines_taken(rival, 0, depths.size) <= path.size + spare {
-      total(values, rival, 0) <= total(values, result, 0)
+      wins(values, result, rival)
     }
   }
 

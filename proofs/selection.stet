@@ -116,6 +116,38 @@ proof fn walk_gains_best(problem: Problem, shown: [Int], row: Int, left: Int, li
   }
 }
 
+// If a rival that gains as much has matched the walk so far, any row that it shows next is worth
+// showing, so the walk shows it too.
+proof fn tie_goes_to_walk(
+  problem: Problem,
+  shown: [Int],
+  rival: [Int],
+  row: Int,
+  left: Int,
+  first: Int,
+) {
+  require is_candidate(problem, shown) and is_candidate(problem, rival)
+  require 0 <= row <= first < problem.depths.size and rival.has(first)
+  require every above in 0..first { shown.has(above) == rival.has(above) }
+  require follows_walk(problem, shown, row, left) and cost(problem, rival, row) <= left
+  require gain(problem, rival, row) == problem.best(row, left, layout.follows_hidden(rival, row))
+  claim shown.has(first)
+  decreases first - row
+
+  if rival.has(row) {
+    spec rest = left - Int(not problem.is_on_path(row))
+    none_gains_more(problem, rival, row + 1, rest)
+    if row < first {
+      tie_goes_to_walk(problem, shown, rival, row + 1, rest, first)
+    }
+  } else {
+    skip_subtree(problem, rival, row)
+    spec rest = left - Int(not layout.follows_hidden(rival, row))
+    none_gains_more(problem, rival, past_subtree(problem, row), rest)
+    tie_goes_to_walk(problem, shown, rival, past_subtree(problem, row), rest, first)
+  }
+}
+
 // Leaving out the path takes the same lines and value from every candidate.
 proof fn add_path_back(problem: Problem, shown: [Int], row: Int) {
   require is_candidate(problem, shown) and tree.is_path(problem.depths, problem.path)
@@ -147,7 +179,7 @@ proof fn walk_is_best(problem: Problem, shown: [Int], spare: Int) {
   claim layout.lines_taken(shown, 0, size) <= budget
   claim every rival: List<Int> {
     if is_candidate(problem, rival) and layout.lines_taken(rival, 0, size) <= budget {
-      total(problem.values, rival, 0) <= total(problem.values, shown, 0)
+      wins(problem.values, shown, rival)
     }
   }
 
@@ -163,10 +195,52 @@ proof fn walk_is_best(problem: Problem, shown: [Int], spare: Int) {
 
   prove every rival: List<Int> {
     if is_candidate(problem, rival) and layout.lines_taken(rival, 0, size) <= budget {
-      total(problem.values, rival, 0) <= total(problem.values, shown, 0)
+      wins(problem.values, shown, rival)
     }
   } by {
     add_path_back(problem, rival, 0)
     none_gains_more(problem, rival, 0, spare)
+    if gain(problem, rival, 0) == gain(problem, shown, 0) {
+      prove every first in 0..size {
+        if rival.has(first) and every above in 0..first { shown.has(above) == rival.has(above) } {
+          shown.has(first)
+        }
+      } by {
+        tie_goes_to_walk(problem, shown, rival, 0, spare, first)
+      }
+    }
+  }
+}
+
+// If no row is worth less than nothing, a spare line could always show the first hidden row.
+pub proof fn best_rows_fill_the_budget(
+  depths: [Int],
+  values: [Value],
+  budget: Int,
+  focus: Int?,
+  shown: [Int],
+) {
+  spec size = depths.size
+
+  require values.size == size and shown.size <= budget < size <= 1 << 48
+  require tree.are_rows_in_order(shown, size) and is_allowed(shown, depths, budget, focus)
+  require every value in values { value >= 0 }
+  require every rival: List<Int> {
+    if is_allowed(rival, depths, budget, focus) { wins(values, shown, rival) }
+  }
+
+  claim layout.lines_taken(shown, 0, size) == budget
+
+  if range_list(0, size).find_where(row => not shown.has(row)) is some(first) {
+    spec more = shown + [first]
+    prove every above in 0..first { shown.has(above) }
+    prove has_ancestors(depths, more)
+    prove every end in 0..=size {
+      layout.lines_taken(more, 0, end) <= layout.lines_taken(shown, 0, end) + Int(end > first + 1)
+    }
+
+    prove total(values, more, 0) >= total(values, shown, 0)
+    prove not wins(values, shown, more)
+    prove not is_allowed(more, depths, budget, focus)
   }
 }
