@@ -54,6 +54,26 @@ fn plain_lines(rows: [Row<Int>], is_shown: [Bool]) -> List<Line> {
   lines
 }
 
+// The lines for a set of rows whose summaries don't all fit. The last run's is the last to go, and
+// the others go from the bottom up.
+fn crowded_lines(rows: [Row<Int>], is_shown: [Bool], budget: Int) -> List<Line> {
+  var lines = plain_lines(rows, is_shown)
+  while lines.size > budget {
+    last = lines.size - 1
+    at = lines[..last].find_last_where(line => line.shown_row() is none) else last
+    count = lines.remove(at).hidden_count()
+    carrier = min(at, last - 1)
+    index = lines[carrier].shown_row() else panic("a summary is next to a row")
+    lines[carrier] = if at < last {
+      :crowded(index, rows[index].depth, above: count, below: 0)
+    } else {
+      :crowded(index, rows[index].depth, above: lines[carrier].hidden_count(), below: count)
+    }
+  }
+
+  lines
+}
+
 fn has_ancestors(rows: [Row<Int>], is_shown: [Bool]) -> Bool {
   for index, shown in is_shown {
     if shown and parent_of(rows, index) is some(parent) and not is_shown[parent] { return false }
@@ -177,6 +197,7 @@ fn expect_best(frame: Frame, history: History, lines: [Line]) {
     expect lines == plain_lines(frame.rows, set)
   } else {
     expect is_shown == required_rows(frame) and lines.size == frame.budget
+    expect lines == crowded_lines(frame.rows, is_shown, frame.budget)
   }
 }
 
