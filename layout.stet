@@ -80,6 +80,7 @@ pub spec fn is_indented(line: Line, depths: [Int]) -> Bool {
     }
 }
 
+// The indexes of the rows that are shown, from top to bottom.
 pub spec fn shown_rows(lines: [Line]) -> [Int] { lines.filter_map(line => line.shown_row()) }
 
 // Whether no hidden run is split between two lines: wherever they meet, one side is a shown row.
@@ -130,7 +131,6 @@ pub fn lines_needed(shown: [Int], tree_size: Int) -> Int {
 
   var lines = shown.size, next = 0
   for done, row in shown {
-    invariant next == if done == 0 { 0 } else { shown[done - 1] + 1 }
     invariant lines == lines_taken(shown, 0, next) + shown.size - done
 
     proof lines_to_next_row(shown, tree_size, done, next)

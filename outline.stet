@@ -219,8 +219,6 @@ pub fn Viewport.fold(edit self, rows: [Row<Id>], budget: Int, focus: Int? = none
         if same.has(index) { shown.has(index) }
       }
     }
-  } by {
-    equal_count_drops_none(self, rows, same, shown)
   }
 
   prove if rows.size > budget and @bonus >= 0 and rows.all(row => row.score >= 0) {

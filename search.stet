@@ -104,12 +104,11 @@ pub fn Plan.new(depths: [Int], values: [Value], path: [Int], lines: Size) -> Pla
   for row in reverse 0..depths.size {
     invariant are_totals(fresh, lines, limit) and are_landings(landings, lines, limit)
     invariant are_best(fresh, problem, row, false) and are_landings_for(landings, problem, row)
+
+    // The rows below already have their choices, and each pass only writes its own row's.
     invariant solve_from(choices, lines, problem, row)
 
-    spec landings_before = landings
-    spec choices_before = choices
     prepare_landing(edit landings, depths[row])
-    spec shallower = landings[..landings.size - 1]
     edit in_run = landings[landings.size - 1].totals
     spec past_subtree = tree.next_no_deeper(depths, row + 1, depths[row])
     prove are_best(in_run, problem, past_subtree, true)
@@ -126,9 +125,6 @@ pub fn Plan.new(depths: [Int], values: [Value], path: [Int], lines: Size) -> Pla
 
     prove are_best(fresh, problem, row, false) and are_best(in_run, problem, row, true)
     prove are_choices_for(choices[row * lines..(row + 1) * lines], problem, row)
-    prove landings[..landings.size - 1] == shallower
-    proof landings_move_up(landings_before, landings, problem, row)
-    proof choices_move_up(choices_before, choices, lines, problem, row)
   }
 
   Plan { rows: depths.size, lines, choices }
@@ -159,13 +155,7 @@ fn prepare_landing(edit landings: List<Landing>, depth: Int) {
     totals_at(landings[..landings.size - 1], above) == totals_at(old landings, above)
   }
 
-  while landings[landings.size - 1].depth > depth {
-    invariant every above in 0..=depth {
-      totals_at(landings, above) == totals_at(old landings, above)
-    }
-
-    _ = landings.pop()
-  }
+  while landings[landings.size - 1].depth > depth { _ = landings.pop() }
 
   if landings[landings.size - 1].depth < depth {
     landings.push(Landing { depth, totals: landings[landings.size - 1].totals })

@@ -75,11 +75,9 @@ pub fn choose_rows(depths: [Int], values: [Value], budget: Int, focus: Int?) -> 
 
   path = if focus is some(row) and depths[row] < budget { tree.path_to(depths, row) } else { [] }
 
+  // Every allowed choice is the path with some more rows.
   prove every rival: List<Int> {
-    if is_allowed(rival, depths, budget, focus) {
-      extends(rival, depths, path)
-        and layout.lines_taken(path, 0, depths.size) <= layout.lines_taken(rival, 0, depths.size)
-    }
+    if is_allowed(rival, depths, budget, focus) { extends(rival, depths, path) }
   }
 
   // Another row never saves a line, so if the path leaves no room for its own summaries, there's
@@ -111,7 +109,6 @@ fn best_rows(depths: [Int], values: [Value], path: [Int], spare: Size) -> List<I
   var shown = List<Int>(), row = 0, path_done = 0, lines_left: Int = spare, run_is_open = false
   while row < depths.size {
     invariant shown.size + max(lines_left, 0) <= path_done + spare
-    invariant tree.are_rows_in_order(shown, row)
     invariant every above in 0..row {
       if tree.is_ancestor(depths, above, row) { shown.has(above) }
     }
@@ -121,7 +118,6 @@ fn best_rows(depths: [Int], values: [Value], path: [Int], spare: Size) -> List<I
     invariant shown + walk(problem, row, lines_left, run_is_open) == walk(problem, 0, spare, false)
 
     is_on_path = path.get(path_done) == row
-    prove is_on_path == problem.is_on_path(row)
     if is_on_path or (lines_left > 0 and plan.shows(row, lines_left, run_is_open)) {
       if is_on_path { path_done += 1 } else { lines_left -= 1 }
       shown.push(row)

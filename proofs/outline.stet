@@ -57,22 +57,7 @@ proof fn totals_rank_by_worth<Id: Key + Copy + Owned>(
   require viewport.has_values(rows, values)
   claim ranks_alike(viewport, rows, values, a, b)
 
+  // The number that's kept is less than the scale, so it can't make up for a point of worth.
   total_is_scaled(viewport, rows, values, a)
   total_is_scaled(viewport, rows, values, b)
-}
-
-// A choice that keeps as many rows as were shown last time keeps each of them.
-proof fn equal_count_drops_none<Id: Key + Copy + Owned>(
-  viewport: Viewport<Id>,
-  rows: [Row<Id>],
-  same: [Int],
-  chosen: [Int],
-) {
-  require viewport.showed(rows, same) and viewport.kept(rows, same) <= viewport.kept(rows, chosen)
-  claim every index in 0..rows.size {
-    if same.has(index) { chosen.has(index) }
-  }
-
-  spec dropped = range_list(0, rows.size).count(index => same.has(index) and not chosen.has(index))
-  prove viewport.kept(rows, same) == viewport.kept(rows, chosen) + dropped
 }

@@ -39,18 +39,6 @@ spec fn are_landings_for(landings: [Landing], problem: Problem, from: Int) -> Bo
   }
 }
 
-// A row only changes the last landing, since hiding anything shallower skips that row.
-proof fn landings_move_up(before: [Landing], after: [Landing], problem: Problem, row: Int) {
-  require 0 <= row < problem.depths.size and are_landings_for(before, problem, row + 1)
-  require after.size > 0 and after[after.size - 1].depth == problem.depths[row]
-  require are_best(after[after.size - 1].totals, problem, row, true)
-  require every depth in 0..problem.depths[row] {
-    totals_at(after[..after.size - 1], depth) == totals_at(before, depth)
-  }
-
-  claim are_landings_for(after, problem, row)
-}
-
 // Whether these are the right choices at this row, for each number of lines from 1.
 spec fn are_choices_for(choices: [Choice], problem: Problem, row: Int) -> Bool {
   problem.is_on_path(row) or every i, choice in choices {
@@ -64,26 +52,6 @@ spec fn solve_from(choices: [Choice], lines: Int, problem: Problem, from: Int) -
   every row in from..problem.depths.size {
     0 <= row * lines <= (row + 1) * lines <= choices.size
       and are_choices_for(choices[row * lines..(row + 1) * lines], problem, row)
-  }
-}
-
-// Writing one row's choices leaves those of the later rows alone.
-proof fn choices_move_up(
-  before: [Choice],
-  after: [Choice],
-  lines: Int,
-  problem: Problem,
-  row: Int,
-) {
-  require 0 <= row < problem.depths.size and lines >= 0
-  require before.size == after.size == problem.depths.size * lines
-  require solve_from(before, lines, problem, row + 1)
-  require after[(row + 1) * lines..] == before[(row + 1) * lines..]
-  require are_choices_for(after[row * lines..(row + 1) * lines], problem, row)
-  claim solve_from(after, lines, problem, row)
-
-  prove every later in row + 1..problem.depths.size {
-    after[later * lines..(later + 1) * lines] == before[later * lines..(later + 1) * lines]
   }
 }
 

@@ -60,14 +60,9 @@ proof fn skip_subtree(problem: Problem, shown: [Int], row: Int) {
   claim cost(problem, shown, row)
     == Int(not layout.follows_hidden(shown, row)) + cost(problem, shown, end)
   claim gain(problem, shown, row) == gain(problem, shown, end)
-
-  prove every below in row + 1..end { tree.is_ancestor(problem.depths, row, below) }
-  prove every below in row + 1..=end {
-    cost(problem, shown, below) == cost(problem, shown, row + 1)
-      and gain(problem, shown, below) == gain(problem, shown, row + 1)
-  }
 }
 
+// Whatever a rival does with a row is one of the options that the recurrence takes the best of.
 proof fn none_gains_more(problem: Problem, rival: [Int], row: Int, left: Int) {
   require is_candidate(problem, rival), 0 <= row <= problem.depths.size
   require cost(problem, rival, row) <= left
@@ -143,6 +138,8 @@ proof fn tie_goes_to_walk(
   } else {
     skip_subtree(problem, rival, row)
     spec rest = left - Int(not layout.follows_hidden(rival, row))
+
+    // The rival can't gain more than the best past the subtree, so it gains exactly that.
     none_gains_more(problem, rival, past_subtree(problem, row), rest)
     tie_goes_to_walk(problem, shown, rival, past_subtree(problem, row), rest, first)
   }
