@@ -4,6 +4,7 @@
 1. **What if the focus's path fits, but not with its summaries?** The budget, the focus and the exact count can't all hold there if every summary takes a line. All three are kept: only the path is shown, and a summary that has no line shares a row's.
 2. **What if there are rows, but the budget is 0?** No answer can both fit and count them, so the call is refused.
 3. **Does a hidden run stop where the indentation changes?** Here it doesn't. All the rows between two shown rows get one summary, which leaves more lines for rows than a summary for each level would.
+4. **Whose bonus does the alternative have to beat, when several rows are at stake?** Whole choices are compared, so it has to beat the bonuses of all the rows that it drops. A row can still lose a tie if the winner keeps at least as many of last time's rows, as when the budget shrinks and one of two equal rows has to go.
 
 ## Rules that must always hold
 1. The outline never takes more lines than I have.

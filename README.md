@@ -40,7 +40,7 @@ app
 demo/main.stet is a longer example. It flattens a nested tree, and follows a build of 2,045 steps in twenty lines.
 
 ## How rows are chosen
-A tree that fits is shown whole. Otherwise `fold` returns the set of rows with the highest total score that fits in `budget` lines. Each row takes a line, and so does each of its ancestors and each run of hidden rows. A row whose id the last fold showed has `bonus` added to its score, so give it the size of a change that isn't worth redrawing for. `focus` is optional, and is an index into `rows`.
+A tree that fits is shown whole. Otherwise `fold` returns the set of rows with the highest total score that fits in `budget` lines. Each row takes a line, and so does each of its ancestors and each run of hidden rows. A row whose id the last fold showed has `bonus` added to its score, so give it the size of a change that isn't worth redrawing for. Of sets with the same total, the one that keeps more of the last fold's rows wins, and then the one with the earlier rows. `focus` is optional, and is an index into `rows`.
 
 | Line | What it is |
 |-|-|
@@ -55,13 +55,35 @@ Every line has `depth()`, `shown_row()` and `hidden_count()`.
 Unless the whole tree fits, time and memory grow with the rows times the budget. On one core, bench/main.stet folds 5,000 rows into 20 lines in about 0.5 ms, and a million rows into 50 lines in about 0.25 s.
 
 ## What's proved
-These hold for every tree, budget, focus, score and history. The proofs are checked for ids of Int and Text.
+These are claims on `Viewport.fold`, in outline.stet. They hold for every tree, budget, focus, score, bonus and history. The proofs are checked for ids of Int and Text.
+
+**What you see**
 - The result never has more lines than the budget.
 - Every shown row has its ancestors shown.
 - The focus is shown whenever the budget has a line for it and for each of its ancestors.
 - The shown rows plus the hidden counts equal the size of the tree. Each row is accounted for exactly once, in order, and each line has the depth that's described above.
-- Only the bad input that's listed above is refused, and a refusal leaves the viewport as it was.
+- A tree that fits is shown whole. If neither the bonus nor any score is negative, a tree that doesn't fit uses every line.
+- Each run of hidden rows is counted in one place.
+
+**Which rows are chosen,** when the tree doesn't fit. Call a set of rows *allowed* if it has its rows' ancestors, has the focus if the focus's path fits, and fits the budget with a line for each summary.
+- If any set is allowed, you get an allowed one, with no crowded line. If none is, you get just the focus and its ancestors, and every line is used.
+- No allowed set has a higher total score, with the bonus added for each row that was shown last time.
+- An allowed set that keeps more of those rows has a lower total, and never an equal one. If sets tie on both counts, the earlier rows win.
+- So if last time's rows are still an allowed set, none of them goes unless the scores that you see beat theirs by more than the bonus for each row that goes.
+
+**From one call to the next**
+- A new viewport remembers nothing. After a fold, it remembers the ids of just the rows that it showed, and its bonus never changes.
+- Only the bad input that's listed above is refused, the reason given is true, and a refusal leaves the viewport as it was.
 - A fold always ends, with no overflow or bad index. It can still run out of memory, and it panics if the rows times the budget is too large for any memory to hold.
 
+The longer arguments are in proofs/. A plan is shown to follow a recurrence, and the recurrence to beat every allowed set.
+
 ## What's only tested
-That the rows are the most valuable ones, that the bonus goes to the right rows, that each hidden run gets a single summary, and that a line is only crowded when it has to be. The tests compare these with a model that tries every set of rows, on every shape of tree up to 7 rows with each budget and focus, and on random sequences of frames of up to 10 rows. Which reason a refusal gives is tested by examples.
+- In a crowded result, which summaries still get a line, which row carries each of the others, and that a row with nothing to carry is a plain `:row`.
+- That a misplaced row in a refusal is the first one, and the text of each refusal.
+- That `depth()`, `shown_row()` and `hidden_count()` return what a line holds. The claims read the lines through them.
+- That folding the same frame again changes nothing, given distinct ids and no negative score or bonus.
+
+The tests also compare whole results with two models that share no code with the package. One tries every set of rows, on every shape of tree up to 7 rows with each budget and focus, and on random sequences of frames of up to 10 rows. The other goes up to 300 rows, and to 140 lines.
+
+Time and memory aren't proved. Trees of 100,000 rows are tested, and bench/main.stet is run by hand.
