@@ -64,6 +64,37 @@ test "many shown rows outlast a tie together, but not a single point more" {
   expect viewport.show(two_chains(101 + 40 * 5, 100), 41) == List.filled_by(40, depth => depth)
 }
 
+// With the focus on main.c, its path and the three summaries around it would take five lines.
+fn crowded_tree(first_score: Int) -> List<Row<Text>> {
+  [
+    Row { id: "build.log", depth: 0, score: first_score },
+    Row { id: "src", depth: 0 },
+    Row { id: "args.c", depth: 1 },
+    Row { id: "help.c", depth: 1 },
+    Row { id: "main.c", depth: 1 },
+    Row { id: "docs", depth: 0 },
+    Row { id: "tests", depth: 0 },
+  ]
+}
+
+test "a crowded display doesn't spend a line on hiding one valuable row" {
+  var viewport = Viewport<Text>.new(bonus: 5)
+  expect viewport.fold(crowded_tree(1000), budget: 4, focus: 4) == [
+    :row(index: 0, depth: 0),
+    :row(index: 1, depth: 0),
+    :crowded(index: 4, depth: 1, above: 2, below: 0),
+    :summary(first: 5, count: 2, depth: 0),
+  ]
+}
+
+test "a shown row keeps its place when the display becomes crowded" {
+  var viewport = Viewport<Text>.new(bonus: 5)
+  expect viewport.fold(crowded_tree(0), budget: 5, focus: 4)[0] == :row(0, 0)
+  expect viewport.fold(crowded_tree(-5), budget: 3, focus: 4)[0] == :row(0, 0)
+  expect viewport.fold(crowded_tree(-6), budget: 3, focus: 4)[0]
+    == :crowded(index: 1, depth: 0, above: 1, below: 0)
+}
+
 test "the bonus follows a row that has moved" {
   var viewport = Viewport<Text>.new(bonus: 5)
   expect viewport.show(roots([("a", 10), ("b", 0), ("c", 9)]), 2) == ["a"]
