@@ -102,6 +102,15 @@ pub spec fn lines_taken(shown: [Int], from: Int, end: Int) -> Int {
   range_list(from, end).count(row => shown.has(row) or not follows_hidden(shown, row))
 }
 
+pub spec fn count_shown(shown: [Int], from: Int, end: Int) -> Int {
+  range_list(from, end).count(row => shown.has(row))
+}
+
+// The number of hidden runs that the budget leaves without a line of their own.
+pub spec fn crowding(shown: [Int], size: Int, budget: Int) -> Int {
+  max(lines_taken(shown, 0, size) - budget, 0)
+}
+
 pub proof fn hidden_run_takes_one_line(shown: [Int], from: Int, end: Int) {
   require 0 <= from <= end, every row in from..end { not shown.has(row) }
   claim lines_taken(shown, from, end) == Int(from < end and not follows_hidden(shown, from))

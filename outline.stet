@@ -134,24 +134,33 @@ pub fn Viewport.fold(edit self, rows: [Row<Id>], budget: Int, focus: Int? = none
   }
 
   // The claims below compare the result with every allowed choice, and it's one of them itself.
-  claim if succeeds and not layout.is_crowded(result) {
-    selection.is_allowed(layout.shown_rows(result), tree_depths, budget, focus)
+  claim if succeeds {
+    chosen = layout.shown_rows(result)
+    crowding = layout.crowding(chosen, rows.size, budget)
+    selection.is_allowed(chosen, tree_depths, budget, focus, crowding)
   }
 
-  // Lines are only crowded if no choice leaves room for its summaries, and they then show nothing
-  // but the focus and its ancestors.
+  // Lines are only crowded if every choice would leave at least as many summaries without a line.
   claim if succeeds and layout.is_crowded(result) {
-    (every rival: List<Int> { not selection.is_allowed(rival, tree_depths, budget, focus) })
-      and every row in layout.shown_rows(result) {
-        focus is some(index) and (row == index or tree.is_ancestor(tree_depths, row, index))
-      }
+    crowding = layout.crowding(layout.shown_rows(result), rows.size, budget)
+    every rival: List<Int> {
+      not selection.is_allowed(rival, tree_depths, budget, focus, crowding - 1)
+    }
+  }
+
+  // They then show nothing but the focus and its ancestors.
+  claim if succeeds and layout.is_crowded(result) {
+    every row in layout.shown_rows(result) {
+      focus is some(index) and (row == index or tree.is_ancestor(tree_depths, row, index))
+    }
   }
 
   // No other choice is worth more, and one that keeps more of the last fold's rows is worth less.
   claim if succeeds and rows.size > budget {
     chosen = layout.shown_rows(result)
+    crowding = layout.crowding(chosen, rows.size, budget)
     every rival: List<Int> {
-      if selection.is_allowed(rival, tree_depths, budget, focus) {
+      if selection.is_allowed(rival, tree_depths, budget, focus, crowding) {
         before.worth(rows, rival) <= before.worth(rows, chosen)
           and if before.kept(rows, rival) > before.kept(rows, chosen) {
             before.worth(rows, rival) < before.worth(rows, chosen)
@@ -163,8 +172,9 @@ pub fn Viewport.fold(edit self, rows: [Row<Id>], budget: Int, focus: Int? = none
   // If that's a tie too, the earlier rows win.
   claim if succeeds and rows.size > budget {
     chosen = layout.shown_rows(result)
+    crowding = layout.crowding(chosen, rows.size, budget)
     every rival: List<Int> {
-      if selection.is_allowed(rival, tree_depths, budget, focus)
+      if selection.is_allowed(rival, tree_depths, budget, focus, crowding)
           and before.worth(rows, rival) == before.worth(rows, chosen)
           and before.kept(rows, rival) == before.kept(rows, chosen) {
         selection.is_earliest(chosen, rival, rows.size)
@@ -176,12 +186,23 @@ pub fn Viewport.fold(edit self, rows: [Row<Id>], budget: Int, focus: Int? = none
   // rise by more than the bonus for each one that does.
   claim if succeeds and rows.size > budget {
     chosen = layout.shown_rows(result)
+    crowding = layout.crowding(chosen, rows.size, budget)
     every same: List<Int> {
       dropped = before.kept(rows, same) - before.kept(rows, chosen)
-      if before.showed(rows, same) and selection.is_allowed(same, tree_depths, budget, focus) {
+      if before.showed(rows, same)
+          and selection.is_allowed(same, tree_depths, budget, focus, crowding) {
         (every index in 0..rows.size {
           if same.has(index) { chosen.has(index) }
         }) or total_score(rows, chosen) > total_score(rows, same) + before.bonus * dropped
+      }
+    }
+  }
+
+  // No line is spent on hiding a single row, unless that row is worth less than nothing.
+  claim if succeeds {
+    every line in result {
+      if line is :summary(first, 1, _) {
+        rows[first].score + (if before.shown.has(rows[first].id) { before.bonus } else { 0 }) < 0
       }
     }
   }

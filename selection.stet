@@ -15,13 +15,20 @@ pub spec fn has_ancestors(depths: [Int], shown: [Int]) -> Bool {
 }
 
 // Whether these rows have their ancestors, include a focus whose path fits, and fit the budget with
-// a line for each summary.
-pub spec fn is_allowed(shown: [Int], depths: [Int], budget: Int, focus: Int?) -> Bool {
+// a line for each row, and for all but `crowding` of the summaries.
+pub spec fn is_allowed(
+  shown: [Int],
+  depths: [Int],
+  budget: Int,
+  focus: Int?,
+  crowding: Int,
+) -> Bool {
   has_ancestors(depths, shown)
     and (if focus is some(row) and 0 <= row < depths.size and depths[row] < budget {
       shown.has(row)
     })
-    and layout.lines_taken(shown, 0, depths.size) <= budget
+    and layout.count_shown(shown, 0, depths.size) <= budget
+    and layout.lines_taken(shown, 0, depths.size) <= budget + crowding
 }
 
 // The total value of the shown rows, from this one on.
@@ -65,9 +72,12 @@ pub fn choose_rows(depths: [Int], values: [Value], budget: Int, focus: Int?) -> 
     }
   }
 
-  claim every rival: List<Int> {
-    if depths.size > budget and is_allowed(rival, depths, budget, focus) {
-      layout.lines_taken(result, 0, depths.size) <= budget and wins(values, result, rival)
+  claim if depths.size > budget {
+    crowding = layout.crowding(result, depths.size, budget)
+    is_allowed(result, depths, budget, focus, crowding) and every rival: List<Int> {
+      if is_allowed(rival, depths, budget, focus, crowding) {
+        layout.crowding(rival, depths.size, budget) == crowding and wins(values, result, rival)
+      }
     }
   }
 
@@ -77,7 +87,7 @@ pub fn choose_rows(depths: [Int], values: [Value], budget: Int, focus: Int?) -> 
 
   // Every allowed choice is the path with some more rows.
   prove every rival: List<Int> {
-    if is_allowed(rival, depths, budget, focus) { extends(rival, depths, path) }
+    if is_allowed(rival, depths, budget, focus, 0) { extends(rival, depths, path) }
   }
 
   // Another row never saves a line, so if the path leaves no room for its own summaries, there's

@@ -220,10 +220,10 @@ pub proof fn best_rows_fill_the_budget(
   spec size = depths.size
 
   require values.size == size and shown.size <= budget < size <= 1 << 48
-  require tree.are_rows_in_order(shown, size) and is_allowed(shown, depths, budget, focus)
+  require tree.are_rows_in_order(shown, size) and is_allowed(shown, depths, budget, focus, 0)
   require every value in values { value >= 0 }
   require every rival: List<Int> {
-    if is_allowed(rival, depths, budget, focus) { wins(values, shown, rival) }
+    if is_allowed(rival, depths, budget, focus, 0) { wins(values, shown, rival) }
   }
 
   claim layout.lines_taken(shown, 0, size) == budget
@@ -238,6 +238,6 @@ pub proof fn best_rows_fill_the_budget(
 
     prove total(values, more, 0) >= total(values, shown, 0)
     prove not wins(values, shown, more)
-    prove not is_allowed(more, depths, budget, focus)
+    prove not is_allowed(more, depths, budget, focus, 0)
   }
 }

@@ -54,9 +54,9 @@ fn plain_lines(rows: [Row<Int>], is_shown: [Bool]) -> List<Line> {
   lines
 }
 
-// The lines for a set of rows whose summaries don't all fit. The last run's is the last to go, and
-// the others go from the bottom up.
-fn crowded_lines(rows: [Row<Int>], is_shown: [Bool], budget: Int) -> List<Line> {
+// The lines for a set of rows. If its summaries don't all fit, the last run's is the last to go,
+// and the others go from the bottom up.
+fn fitted_lines(rows: [Row<Int>], is_shown: [Bool], budget: Int) -> List<Line> {
   var lines = plain_lines(rows, is_shown)
   while lines.size > budget {
     last = lines.size - 1
@@ -82,14 +82,14 @@ fn has_ancestors(rows: [Row<Int>], is_shown: [Bool]) -> Bool {
   true
 }
 
-// The most valuable set of rows that keeps the rules, or none if no set leaves room for its
-// summaries.
-fn best_set(frame: Frame, history: History) -> List<Bool>? {
+// Of the sets of rows that keep the rules and leave the fewest summaries without a line, the most
+// valuable.
+fn best_set(frame: Frame, history: History) -> List<Bool> {
   size = frame.rows.size
   if size <= frame.budget { return List.filled(size, true) }
 
   is_required = required_rows(frame)
-  var best: List<Bool>? = none, best_merit = (Int.min_value(), 0)
+  var best = List<Bool>(), best_rank = (Int.min_value(), (0, 0))
 
   // The first row is the top bit, so of equal sets, the one with the earlier rows comes last.
   for bits in 0..1 << size {
@@ -103,12 +103,14 @@ fn best_set(frame: Frame, history: History) -> List<Bool>? {
       }
     }
 
-    if merit >= best_merit
-        and has_required
-        and has_ancestors(frame.rows, is_shown)
-        and plain_lines(frame.rows, is_shown).size <= frame.budget {
-      best = is_shown
-      best_merit = merit
+    if has_required
+        and is_shown.count(it => it) <= frame.budget
+        and has_ancestors(frame.rows, is_shown) {
+      rank = (min(frame.budget - plain_lines(frame.rows, is_shown).size, 0), merit)
+      if rank >= best_rank {
+        best = is_shown
+        best_rank = rank
+      }
     }
   }
 
@@ -118,8 +120,9 @@ fn best_set(frame: Frame, history: History) -> List<Bool>? {
 // The best way to finish a display: what it adds, and the next row that it shows.
 data Ending { merit: Merit, next: Int }
 
-// Gives the same answer as `best_set`. The package decides on one row at a time, but this jumps
-// from each shown row to every row that could be the next one shown.
+// Gives the same answer as `best_set`, or none if no set leaves room for its summaries. The package
+// decides on one row at a time, but this jumps from each shown row to every row that could be the
+// next one shown.
 fn best_set_by_jumps(frame: Frame, history: History) -> List<Bool>? {
   size = frame.rows.size
   if size <= frame.budget { return List.filled(size, true) }
@@ -160,6 +163,29 @@ fn best_set_by_jumps(frame: Frame, history: History) -> List<Bool>? {
   }
 }
 
+// Gives the same answer as `best_set` where the summaries can't all fit. It starts with the focus's
+// path, and keeps adding the best row that makes the display no more crowded.
+fn best_crowded_set(frame: Frame, history: History) -> List<Bool> {
+  var is_shown = required_rows(frame)
+  height = plain_lines(frame.rows, is_shown).size
+  while is_shown.count(it => it) < frame.budget {
+    var best: List<Bool>? = none, best_merit = (0, 0)
+    for index, row in reverse frame.rows {
+      merit = with_row((0, 0), row, history)
+      if is_shown[index] or merit < best_merit { continue }
+      more = is_shown[..index] + [true] + is_shown[index + 1..]
+      if plain_lines(frame.rows, more).size <= height and has_ancestors(frame.rows, more) {
+        best = more
+        best_merit = merit
+      }
+    }
+
+    is_shown = best else break
+  }
+
+  is_shown
+}
+
 // Reads the lines as a user would, and returns which rows they show.
 fn expect_rules(frame: Frame, lines: [Line]) -> List<Bool> {
   var is_shown = List<Bool>()
@@ -189,16 +215,10 @@ fn expect_rules(frame: Frame, lines: [Line]) -> List<Bool> {
 }
 
 fn expect_best(frame: Frame, history: History, lines: [Line]) {
-  is_shown = expect_rules(frame, lines)
-  best = best_set_by_jumps(frame, history)
+  _ = expect_rules(frame, lines)
+  best = best_set_by_jumps(frame, history) else best_crowded_set(frame, history)
   if frame.rows.size <= 10 { expect best == best_set(frame, history) }
-
-  if best is some(set) {
-    expect lines == plain_lines(frame.rows, set)
-  } else {
-    expect is_shown == required_rows(frame) and lines.size == frame.budget
-    expect lines == crowded_lines(frame.rows, is_shown, frame.budget)
-  }
+  expect lines == fitted_lines(frame.rows, best, frame.budget)
 }
 
 // Every way to arrange this many rows, as their depths.
@@ -260,6 +280,32 @@ test "a tall display gets the best fold too" (seed: Int, bonus: u8) {
   var rng = random.new(seed), viewport = Viewport<Int>.new(history.bonus)
   for (size, budget) in [(300, 50), (200, 20), (160, rng.between(60, 140))] {
     frame = Frame { ..random_frame(edit rng, size, scores_from: -3), budget }
+    lines = viewport.fold(frame.rows, frame.budget, frame.focus)
+    expect_best(frame, history, lines)
+    history.ids = lines.filter_map(line => line.shown_row()).map(index => frame.rows[index].id)
+  }
+}
+
+// The focus is deep, each row of its path has up to two siblings above it, and the budget is too
+// small for all of the summaries.
+fn crowded_frame(edit rng: random.Rng, levels: Int) -> Frame {
+  var depths = List<Int>()
+  for depth in 0..levels { depths.grow_by(rng.between(1, 3), depth) }
+  focus = depths.size - 1
+  depths.grow_by(rng.between(0, 2), 0)
+
+  rows = List.filled_by(depths.size, id => Row { id, depth: depths[id], score: rng.between(-2, 3) })
+  height = plain_lines(rows, required_rows(Frame { rows, budget: levels, focus })).size
+  Frame { rows, budget: rng.between(levels, max(height - 1, levels)), focus }
+}
+
+test "a crowded display gets the best fold too" (seed: Int, bonus: u8) {
+  set_time_limit(120s)
+
+  var history = History { bonus: Int(bonus % 4) - 1 }
+  var rng = random.new(seed), viewport = Viewport<Int>.new(history.bonus)
+  for levels in [3, 4, 12, rng.between(12, 40)] {
+    frame = crowded_frame(edit rng, levels)
     lines = viewport.fold(frame.rows, frame.budget, frame.focus)
     expect_best(frame, history, lines)
     history.ids = lines.filter_map(line => line.shown_row()).map(index => frame.rows[index].id)
