@@ -1,7 +1,7 @@
 # Notes
 
 ## Open questions about the spec
-1. **What if the focus's path fits, but not with its summaries?** The budget, the focus and the exact count can't all hold there if every summary takes a line. All three are kept: only the path is shown, and a summary that has no line shares a row's.
+1. **What if the focus's path fits, but not with its summaries?** The budget, the focus and the exact count can't all hold there if every summary takes a line. All three are kept, and a summary that has no line shares a row's. As few as possible do that, so a row off the path is only shown if it would otherwise be a hidden run by itself. The alternative is to crowd more summaries, to make room for other valuable rows.
 2. **What if there are rows, but the budget is 0?** No answer can both fit and count them, so the call is refused.
 3. **Does a hidden run stop where the indentation changes?** Here it doesn't. All the rows between two shown rows get one summary, which leaves more lines for rows than a summary for each level would.
 4. **Whose bonus does the alternative have to beat, when several rows are at stake?** Whole choices are compared, so it has to beat the bonuses of all the rows that it drops. A row can still lose a tie if the winner keeps at least as many of last time's rows, as when the budget shrinks and one of two equal rows has to go.
@@ -11,7 +11,7 @@
 2. I never see a row without all of its ancestors.
 3. The row that I'm focused on is there whenever it and its ancestors fit.
 4. No row is lost or counted twice: the rows that I see and the counts in the summaries add up to the whole tree.
-5. No other choice of rows that fits, and keeps those rules, is worth more than the one I get.
+5. No other choice of rows that fits, keeps those rules and is no more crowded is worth more than the one I get.
 6. The display doesn't flicker: a row that I saw last time keeps its place unless the alternative beats its bonus.
 
 ## Other rules
@@ -19,5 +19,5 @@
 - In a tree that doesn't fit, a row with a negative score counts against the total, so lines may be left unused. With no negative scores or bonus, every line is used.
 - Of choices that are worth the same, bonuses included, the one that keeps more of the rows that were shown last time wins, even with a bonus of 0 or less. If that's a tie too, the one that shows the earlier rows wins.
 - A focus whose path doesn't fit is passed over, and the rows are chosen as if there were no focus.
-- When only some of the path's summaries fit, the last run gets a line first, and then the others from the top. A run without one is counted on the row below it, or on the last row if there's none below.
+- When only some of the summaries fit, the rows are chosen first. Of the lines that are left, the last run gets one first, and then the others from the top. A run without one is counted on the row below it, or on the last row if there's none below.
 - The bonus goes to every row that the last successful fold showed, including ancestors and the focus. Rows with the same id all get it.

@@ -65,18 +65,19 @@ These are claims on `Viewport.fold`, in outline.stet. They hold for every tree, 
 - A tree that fits is shown whole. If neither the bonus nor any score is negative, a tree that doesn't fit uses every line.
 - Each run of hidden rows is counted in one place.
 
-**Which rows are chosen,** when the tree doesn't fit. Call a set of rows *allowed* if it has its rows' ancestors, has the focus if the focus's path fits, and fits the budget with a line for each summary.
-- If any set is allowed, you get an allowed one, with no crowded line. If none is, you get just the focus and its ancestors, and every line is used.
+**Which rows are chosen,** when the tree doesn't fit. Call a set of rows *allowed* if it has its rows' ancestors, has the focus if the focus's path fits, and fits the budget with a line for each row and each summary. If no set can do that, as few summaries as possible go without a line.
+- You get an allowed set. It only has crowded lines if some summary has no line, and then every line is used.
 - No allowed set has a higher total score, with the bonus added for each row that was shown last time.
 - An allowed set that keeps more of those rows has a lower total, and never an equal one. If sets tie on both counts, the earlier rows win.
 - So if last time's rows are still an allowed set, none of them goes unless the scores that you see beat theirs by more than the bonus for each row that goes.
+- No line is spent on a summary of one row, unless that row's score and bonus add up to less than 0.
 
 **From one call to the next**
 - A new viewport remembers nothing. After a fold, it remembers the ids of just the rows that it showed, and its bonus never changes.
 - Only the bad input that's listed above is refused, the reason given is true, and a refusal leaves the viewport as it was.
 - A fold always ends, with no overflow or bad index. It can still run out of memory, and it panics if the rows times the budget is too large for any memory to hold.
 
-The longer arguments are in proofs/. A plan is shown to follow a recurrence, and the recurrence to beat every allowed set.
+The longer arguments are in proofs/. A plan is shown to follow a recurrence, and the recurrence to beat every allowed set. A crowded display has an argument of its own.
 
 ## What's only tested
 - In a crowded result, which summaries still get a line, which row carries each of the others, and that a row with nothing to carry is a plain `:row`.
@@ -84,6 +85,6 @@ The longer arguments are in proofs/. A plan is shown to follow a recurrence, and
 - That `depth()`, `shown_row()` and `hidden_count()` return what a line holds. The claims read the lines through them.
 - That folding the same frame again changes nothing, given distinct ids and no negative score or bonus.
 
-The tests also compare whole results with two models that share no code with the package. One tries every set of rows, on every shape of tree up to 7 rows with each budget and focus, and on random sequences of frames of up to 10 rows. The other goes up to 300 rows, and to 140 lines.
+The tests also compare whole results with two models that share no code with the package. One tries every set of rows, on every shape of tree up to 7 rows with each budget and focus, and on random sequences of frames of up to 10 rows. The other goes up to 300 rows, to 140 lines, and to crowded displays that are 40 levels deep.
 
 Time and memory aren't proved. Trees of 100,000 rows are tested, and bench/main.stet is run by hand.

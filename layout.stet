@@ -97,6 +97,14 @@ pub spec fn is_crowded(lines: [Line]) -> Bool {
 // Whether the row above this one is hidden, so that hiding this one too would take no line.
 pub spec fn follows_hidden(shown: [Int], row: Int) -> Bool { row > 0 and not shown.has(row - 1) }
 
+// Whether the row is a hidden run by itself.
+pub spec fn is_lone(shown: [Int], size: Int, row: Int) -> Bool {
+  0 <= row < size
+    and not shown.has(row)
+    and (row == 0 or shown.has(row - 1))
+    and (row == size - 1 or shown.has(row + 1))
+}
+
 // The lines that the rows in `from..end` take: one for each that's shown or starts a hidden run.
 pub spec fn lines_taken(shown: [Int], from: Int, end: Int) -> Int {
   range_list(from, end).count(row => shown.has(row) or not follows_hidden(shown, row))
@@ -166,6 +174,10 @@ pub fn lay_out(depths: [Int], shown: [Int], budget: Int) -> List<Line> {
 
   claim every line in result { is_indented(line, depths) }
   claim shown_rows(result) == shown and keeps_runs_whole(result)
+  claim every line in result {
+    if line is :summary(first, 1, _) { is_lone(shown, depths.size, first) and shown.size < budget }
+  }
+
   claim result.size == min(lines_taken(shown, 0, depths.size), budget)
   claim is_crowded(result) == (lines_taken(shown, 0, depths.size) > budget)
 

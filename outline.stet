@@ -148,13 +148,6 @@ pub fn Viewport.fold(edit self, rows: [Row<Id>], budget: Int, focus: Int? = none
     }
   }
 
-  // They then show nothing but the focus and its ancestors.
-  claim if succeeds and layout.is_crowded(result) {
-    every row in layout.shown_rows(result) {
-      focus is some(index) and (row == index or tree.is_ancestor(tree_depths, row, index))
-    }
-  }
-
   // No other choice is worth more, and one that keeps more of the last fold's rows is worth less.
   claim if succeeds and rows.size > budget {
     chosen = layout.shown_rows(result)
@@ -247,6 +240,14 @@ pub fn Viewport.fold(edit self, rows: [Row<Id>], budget: Int, focus: Int? = none
   } by {
     if layout.lines_taken(shown, 0, rows.size) <= budget {
       selection.best_rows_fill_the_budget(depths, values, budget, focus, shown)
+    }
+  }
+
+  prove every index in 0..rows.size {
+    if layout.is_lone(shown, rows.size, index) and shown.size < budget { values[index] < 0 }
+  } by {
+    if rows.size > budget {
+      selection.summarized_row_is_a_loss(depths, values, budget, focus, shown, index)
     }
   }
 

@@ -1,6 +1,6 @@
 // Chooses the rows to show.
 
-part proofs/selection
+part proofs/selection, proofs/crowded
 
 import ./layout
 import ./search { Plan, Problem, Value }
@@ -66,12 +66,6 @@ pub fn choose_rows(depths: [Int], values: [Value], budget: Int, focus: Int?) -> 
     every row in 0..depths.size { result.has(row) }
   }
 
-  claim if layout.lines_taken(result, 0, depths.size) > budget {
-    every row in result {
-      focus is some(last) and (row == last or tree.is_ancestor(depths, row, last))
-    }
-  }
-
   claim if depths.size > budget {
     crowding = layout.crowding(result, depths.size, budget)
     is_allowed(result, depths, budget, focus, crowding) and every rival: List<Int> {
@@ -86,14 +80,91 @@ pub fn choose_rows(depths: [Int], values: [Value], budget: Int, focus: Int?) -> 
   path = if focus is some(row) and depths[row] < budget { tree.path_to(depths, row) } else { [] }
 
   // Every allowed choice is the path with some more rows.
-  prove every rival: List<Int> {
-    if is_allowed(rival, depths, budget, focus, 0) { extends(rival, depths, path) }
+  prove every rival: List<Int>, crowding: Int {
+    if is_allowed(rival, depths, budget, focus, crowding) { extends(rival, depths, path) }
   }
 
-  // Another row never saves a line, so if the path leaves no room for its own summaries, there's
-  // nothing more to choose.
-  if layout.lines_needed(path, depths.size) > budget { return path }
-  best_rows(depths, values, path, budget - path.size)
+  spare = budget - path.size
+  shown = if layout.lines_needed(path, depths.size) > budget {
+    best_crowded_rows(depths, values, path, spare)
+  } else {
+    best_rows(depths, values, path, spare)
+  }
+
+  proof count_is_size(shown, depths.size)
+  prove every rival: List<Int> {
+    if extends(rival, depths, path) {
+      layout.lines_taken(path, 0, depths.size) <= layout.lines_taken(rival, 0, depths.size)
+    }
+  } by {
+    lone_rows_take_no_line(path, rival, depths.size, depths.size)
+  }
+
+  shown
+}
+
+// Chooses the rows when the path leaves no room for all of its own summaries. Another row never
+// saves a line, and only a row that's a hidden run by itself doesn't need one more. So the best of
+// those get the spare lines, in place of their summaries.
+fn best_crowded_rows(depths: [Int], values: [Value], path: [Int], spare: Size) -> List<Int> {
+  require values.size == depths.size
+  proved require tree.are_rows_in_order(path, depths.size) and has_ancestors(depths, path)
+  claim result.size <= path.size + spare
+  claim tree.are_rows_in_order(result, depths.size) and extends(result, depths, path)
+  claim layout.lines_taken(result, 0, depths.size) == layout.lines_taken(path, 0, depths.size)
+  claim every rival: List<Int> {
+    if extends(rival, depths, path)
+        and layout.count_shown(rival, 0, depths.size) <= path.size + spare
+        and layout.lines_taken(rival, 0, depths.size) <= layout.lines_taken(path, 0, depths.size) {
+      wins(values, result, rival)
+    }
+  }
+
+  worth_showing = lone_rows(path, depths.size).filter(row => values[row] >= 0)
+  var shown = highest_rows(worth_showing, values, spare)
+  spec picked = shown
+  shown.extend(path)
+  shown.sort()
+  proof permutation_distinct(shown, picked + path, row => row)
+  proof picked_rows_are_best(depths, values, path, picked, shown, spare)
+  shown
+}
+
+// Returns up to `count` of these rows, with the highest values. Of equal rows, the earlier ones
+// win.
+fn highest_rows(rows: [Int], values: [Value], count: Size) -> List<Int> {
+  proved require tree.are_rows_in_order(rows, values.size)
+  claim result.size == min(rows.size, count) and result.all_distinct(row => row)
+  claim every row in result { rows.has(row) }
+  claim every left_out in rows {
+    result.has(left_out)
+      or (result.size == count and every row in result { outranks(values, row, left_out) })
+  }
+
+  var ranked = rows.sorted_by(row => (-values[row], row))
+  proof permutation_distinct(ranked, rows, row => row)
+  prove every i, later in ranked {
+    every j in 0..i { outranks(values, ranked[j], later) }
+  }
+
+  ranked.truncate(count)
+  ranked
+}
+
+// The rows that would each have a summary to themselves, if only the path were shown.
+fn lone_rows(path: [Int], tree_size: Size) -> List<Int> {
+  proved require tree.are_rows_in_order(path, tree_size)
+  claim tree.are_rows_in_order(result, tree_size)
+  claim every row: Int { result.has(row) == layout.is_lone(path, tree_size, row) }
+
+  var lone = List<Int>(), next = 0
+  for row in path {
+    if row == next + 1 { lone.push(next) }
+    next = row + 1
+  }
+
+  if tree_size == next + 1 { lone.push(next) }
+  lone
 }
 
 // Goes down the tree, showing the path, and spending the spare lines as the plan says.

@@ -39,8 +39,17 @@ test "the focus is shown whatever it's worth, and the best rows get the other li
   expect choose_rows(gapped, last_is_best, 7, 5) == [0, 1, 2, 3, 4, 5]
 }
 
-test "a path that fits without its summaries is shown alone" {
-  expect choose_rows(gapped, last_is_best, each(3..=6), 5) == [1, 3, 5]
+test "a path that fits without its summaries only gains rows that replace one" {
+  expect choose_rows(gapped, last_is_best, 3, 5) == [1, 3, 5]
+  expect choose_rows(gapped, last_is_best, 4, 5) == [0, 1, 3, 5]
+  expect choose_rows(gapped, last_is_best, 5, 5) == [0, 1, 2, 3, 5]
+  expect choose_rows(gapped, last_is_best, 6, 5) == [0, 1, 2, 3, 4, 5]
+}
+
+test "the best of those rows come first, and one worth less than nothing stays hidden" {
+  values: List<Value> = [1, 0, -1, 0, 2, 0, 0, 0, 0, 9]
+  expect choose_rows(gapped, values, 4, 5) == [1, 3, 4, 5]
+  expect choose_rows(gapped, values, each(5, 6), 5) == [0, 1, 3, 4, 5]
 }
 
 test "a focus whose path doesn't fit is passed over" {

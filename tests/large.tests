@@ -31,6 +31,13 @@ test "a very deep focus is shown if its path fits" {
   expect lines.last() == :crowded(size - 2, size - 2, above: 0, below: 1)
 }
 
+test "a very deep focus with a sibling above each ancestor leaves lines for the first of them" {
+  lines = fold_shape(row => row / 2, size * 3 / 4, focus: size - 1)
+  expect lines.size == size * 3 / 4
+  expect lines[size / 2 - 1..][..2]
+    == [:row(size / 2 - 1, size / 4 - 1), :crowded(size / 2 + 1, size / 4, above: 1, below: 0)]
+}
+
 test "a tree that goes far down and comes back a level at a time is folded" {
   lines = fold_shape(row => min(row, size - row), 20)
   expect lines[17..] == [:row(17, 17), :summary(18, size - 19, 2), :row(size - 1, 1)]
