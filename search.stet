@@ -89,6 +89,8 @@ pub fn Plan.new(depths: [Int], values: [Value], path: [Int], lines: Size) -> Pla
   var choices = List.filled(choice_count, Choice.hide)
   spec problem = Problem { depths, values, path }
   spec limit = value_limit(depths.size)
+
+  // A plan that fits in memory has too few lines for a total to overflow.
   prove if depths.size > 0 {
     every left in 0..=lines { left * limit <= 1 << 122 }
   }

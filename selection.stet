@@ -142,11 +142,6 @@ fn highest_rows(rows: [Int], values: [Value], count: Size) -> List<Int> {
   }
 
   var ranked = rows.sorted_by(row => (-values[row], row))
-  proof permutation_distinct(ranked, rows, row => row)
-  prove every i, later in ranked {
-    every j in 0..i { outranks(values, ranked[j], later) }
-  }
-
   ranked.truncate(count)
   ranked
 }

@@ -45,11 +45,6 @@ proof fn lone_rows_take_no_line(path: [Int], shown: [Int], size: Int, end: Int) 
   decreases end
 
   if end > 0 { lone_rows_take_no_line(path, shown, size, end - 1) }
-  prove every row in 0..size {
-    if shown.has(row) and not path.has(row) and not layout.is_lone(path, size, row) {
-      adds_line(path, shown, row) or (row + 1 < size and adds_line(path, shown, row + 1))
-    }
-  }
 }
 
 // A lone row's ancestors are among the row above it and that row's ancestors.
@@ -146,7 +141,6 @@ proof fn best_lone_rows_win(
   claim wins(values, shown, rival)
 
   no_greater_surplus(values, path, shown, rival, bar, is_full, 0)
-  prove bar * layout.count_shown(rival, 0, size) <= bar * layout.count_shown(shown, 0, size)
 
   // A rival that ties and has an earlier row would have all of the shown rows too, which is too
   // many.
@@ -202,6 +196,8 @@ proof fn picked_rows_are_best(
   lone_rows_take_no_line(path, shown, size, size)
   lone_rows_have_ancestors(depths, path, shown)
 
+  // If each line is charged the value of the best row that's left out, no picked row makes a loss,
+  // and no other row makes a profit.
   spec bar = best_left_out(values, path, shown, size)
   prove clears_bar(values, path, shown, bar, is_full)
   prove every rival: List<Int> {
