@@ -83,7 +83,7 @@ The longer arguments are in proofs/. A plan is shown to follow a recurrence, and
 - In a crowded result, which summaries still get a line, which row carries each of the others, and that a row with nothing to carry is a plain `:row`.
 - That a misplaced row in a refusal is the first one, and the text of each refusal.
 - That `depth()`, `shown_row()` and `hidden_count()` return what a line holds. The claims read the lines through them.
-- That folding the same frame again changes nothing, given distinct ids and no negative score or bonus.
+- That folding the same frame again changes nothing, given distinct ids and a bonus that isn't negative.
 
 The tests also compare whole results with two models that share no code with the package. One tries every set of rows, on every shape of tree up to 7 rows with each budget and focus, and on random sequences of frames of up to 10 rows. The other goes up to 300 rows, to 140 lines, and to crowded displays that are 40 levels deep.
 

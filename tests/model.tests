@@ -312,6 +312,20 @@ test "a crowded display gets the best fold too" (seed: Int, bonus: u8) {
   }
 }
 
+test "a repeated frame holds still, whatever came before it" (seed: Int, bonus: u8) {
+  var rng = random.new(seed), viewport = Viewport<Int>.new(bonus % 8)
+  for _ in 0..6 {
+    frame = if rng.chance(0.5) {
+      crowded_frame(edit rng, 8)
+    } else {
+      random_frame(edit rng, 20, scores_from: -3)
+    }
+
+    lines = viewport.fold(frame.rows, frame.budget, frame.focus)
+    expect viewport.fold(frame.rows, frame.budget, frame.focus) == lines
+  }
+}
+
 test "a larger tree keeps the rules, fills its lines and holds still" (seed: Int, bonus: u8) {
   var rng = random.new(seed), viewport = Viewport<Int>.new(bonus)
   frame = random_frame(edit rng, 300, scores_from: 0)
