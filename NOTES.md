@@ -5,6 +5,9 @@
 2. **What if there are rows, but the budget is 0?** No answer can both fit and count them, so the call is refused.
 3. **Does a hidden run stop where the indentation changes?** Here it doesn't. All the rows between two shown rows get one summary, which leaves more lines for rows than a summary for each level would.
 4. **Whose bonus does the alternative have to beat, when several rows are at stake?** Whole choices are compared, so it has to beat the bonuses of all the rows that it drops. A row can still lose a tie if the winner keeps at least as many of last time's rows, as when the budget shrinks and one of two equal rows has to go.
+5. **Should a row that only filled a spare line get the bonus?** Here it does. With a bonus of 5, a row that's worth 20 and needs four lines stays hidden for good, behind rows that are worth 0. The alternative is a bonus only for rows that have a score, which would let the filler move more.
+6. **Should a negative bonus, or a repeated id, be refused?** Both are accepted, and both can change the display when the same frame is folded again. With a negative bonus it can alternate forever.
+7. **Should there be a limit on the rows times the budget?** There's none, so a budget of tens of thousands that's just short of the tree takes seconds and gigabytes. A limit would turn that into a refusal.
 
 ## Rules that must always hold
 1. The outline never takes more lines than I have.

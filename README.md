@@ -40,7 +40,9 @@ app
 demo/main.stet is a longer example. It flattens a nested tree, and follows a build of 2,045 steps in twenty lines.
 
 ## How rows are chosen
-A tree that fits is shown whole. Otherwise `fold` returns the set of rows with the highest total score that fits in `budget` lines. Each row takes a line, and so does each of its ancestors and each run of hidden rows. A row whose id the last fold showed has `bonus` added to its score, so give it the size of a change that isn't worth redrawing for. Of sets with the same total, the one that keeps more of the last fold's rows wins, and then the one with the earlier rows. `focus` is optional, and is an index into `rows`.
+A tree that fits is shown whole. Otherwise `fold` returns the set of rows with the highest total score that fits in `budget` lines. Each row takes a line, and so does each of its ancestors and each run of hidden rows. A row whose id the last fold showed has `bonus` added to its score. Of sets with the same total, the one that keeps more of the last fold's rows wins, and then the one with the earlier rows. `focus` is optional, and is an index into `rows`.
+
+Keep the bonus small next to the scores that have to be seen. A new row has to beat the bonuses of all the rows that it pushes out, even those with a score of 0, and with its ancestors and summaries it can push out several. Give each row an id of its own, and don't make the bonus negative, or the display can change when nothing else has.
 
 | Line | What it is |
 |-|-|
@@ -52,7 +54,7 @@ Every line has `depth()`, `shown_row()` and `hidden_count()`.
 
 `fold` fails with `:misplaced_row` if a depth is negative or a row has no parent, with `:no_such_focus` if the focus isn't a row's index, and with `:no_room` if the budget is negative, or is 0 and there are rows.
 
-Unless the whole tree fits, time and memory grow with the rows times the budget. On one core, bench/main.stet folds 5,000 rows into 20 lines in about 0.5 ms, and a million rows into 50 lines in about 0.25 s.
+Unless the whole tree fits, time and memory grow with the rows times the budget. On one core, bench/main.stet folds 5,000 rows into 20 lines in about 0.5 ms, and a million rows into 50 lines in about 0.25 s. A very tall display costs far more: 20,000 rows into 19,999 lines take about 1.5 s and 400 MB.
 
 ## What's proved
 These are claims on `Viewport.fold`, in outline.stet. They hold for every tree, budget, focus, score, bonus and history. The proofs are checked for ids of Int and Text.
@@ -65,12 +67,12 @@ These are claims on `Viewport.fold`, in outline.stet. They hold for every tree, 
 - A tree that fits is shown whole. If neither the bonus nor any score is negative, a tree that doesn't fit uses every line.
 - Each run of hidden rows is counted in one place.
 
-**Which rows are chosen,** when the tree doesn't fit. Call a set of rows *allowed* if it has its rows' ancestors, has the focus if the focus's path fits, and fits the budget with a line for each row and each summary. If no set can do that, as few summaries as possible go without a line.
+**Which rows are chosen,** when the tree doesn't fit. Call a set of rows *allowed* if it has its rows' ancestors, has the focus if the focus's path fits, and fits the budget with a line for each row and each summary. If there's no such set, the allowed ones are those that leave the fewest summaries without a line.
 - You get an allowed set. It only has crowded lines if some summary has no line, and then every line is used.
 - No allowed set has a higher total score, with the bonus added for each row that was shown last time.
 - An allowed set that keeps more of those rows has a lower total, and never an equal one. If sets tie on both counts, the earlier rows win.
 - So if last time's rows are still an allowed set, none of them goes unless the scores that you see beat theirs by more than the bonus for each row that goes.
-- No line is spent on a summary of one row, unless that row's score and bonus add up to less than 0.
+- No line is spent on a summary of one row, unless that row's score, with any bonus, is negative.
 
 **From one call to the next**
 - A new viewport remembers nothing. After a fold, it remembers the ids of just the rows that it showed, and its bonus never changes.
