@@ -48,20 +48,66 @@ test "an earlier row that only equals the bonus doesn't take a shown row's place
   expect viewport.show(roots([("a", 11 + bonus), ("b", 0), ("c", 10)]), 2) == ["a"]
 }
 
-// Two chains of forty rows, where only the last row of each has a score.
-fn two_chains(first_score: Int, second_score: Int) -> List<Row<Int>> {
-  var rows = List.filled_by(80, id => Row { id, depth: id % 40 })
-  rows[39].score = first_score
-  rows[79].score = second_score
+// Only the roots a and c score.
+fn three_roots(a: Int, c: Int) -> List<Row<Text>> { roots([("a", a), ("b", 0), ("c", c)]) }
+
+// The only row that can score is two levels down, after three roots that fill a short display.
+fn search_tree(hit_score: Int) -> List<Row<Text>> {
+  roots([("a", 0), ("b", 0), ("c", 0), ("src", 0)])
+    + [Row { id: "lib", depth: 1 }, Row { id: "hit", depth: 2, score: hit_score }]
+    + roots([("y", 0), ("z", 0)])
+}
+
+test "idle rows make way for the only hit, however large the bonus, and then it holds still" {
+  (bonus, score) = each((5, 10), (1_000_000, 1), (Int.max_value(), 1))
+  var viewport = Viewport<Text>.new(bonus)
+  expect viewport.fold(search_tree(0), 5)
+    == [:row(0, 0), :row(1, 0), :row(2, 0), :row(3, 0), :summary(4, 4, 0)]
+
+  for hit_score in [score, score, 0] {
+    expect viewport.fold(search_tree(hit_score), 5)
+      == [:summary(0, 3, 0), :row(3, 0), :row(4, 1), :row(5, 2), :summary(6, 2, 0)]
+  }
+}
+
+test "a row that no longer scores has no bonus" {
+  var viewport = Viewport<Text>.new(bonus: 5)
+  expect viewport.fold(three_roots(a: 10, c: 0), 2) == [:row(0, 0), :summary(1, 2, 0)]
+  expect viewport.fold(three_roots(a: 0, c: 1), 2) == [:summary(0, 2, 0), :row(2, 0)]
+}
+
+test "a row that was only filler has the bonus as soon as it scores" {
+  var viewport = Viewport<Text>.new(bonus: 5)
+  expect viewport.fold(three_roots(a: 0, c: 0), 2) == [:row(0, 0), :summary(1, 2, 0)]
+  expect viewport.fold(three_roots(a: 1, c: 6), 2) == [:row(0, 0), :summary(1, 2, 0)]
+  expect viewport.fold(three_roots(a: 1, c: 7), 2) == [:summary(0, 2, 0), :row(2, 0)]
+}
+
+// Two chains of this length, where only the last row of each has a score.
+fn two_chains(length: Int, first_score: Int, second_score: Int) -> List<Row<Int>> {
+  var rows = List.filled_by(2 * length, id => Row { id, depth: id % length })
+  rows[length - 1].score = first_score
+  rows[2 * length - 1].score = second_score
   rows
+}
+
+test "ancestors that don't score add nothing to a row's bonus" {
+  var viewport = Viewport<Int>.new(bonus: 5)
+  for rival_score in [0, 15] {
+    expect viewport.fold(two_chains(3, 10, rival_score), 4)
+      == [:row(0, 0), :row(1, 1), :row(2, 2), :summary(3, 3, 0)]
+  }
+
+  expect viewport.fold(two_chains(3, 10, 16), 4)
+    == [:summary(0, 3, 0), :row(3, 0), :row(4, 1), :row(5, 2)]
 }
 
 test "many shown rows outlast a tie together, but not a single point more" {
   var viewport = Viewport<Int>.new(bonus: 5)
   second_chain = List.filled_by(40, depth => 40 + depth)
-  expect viewport.show(two_chains(0, 100), 41) == second_chain
-  expect viewport.show(two_chains(100 + 40 * 5, 100), 41) == second_chain
-  expect viewport.show(two_chains(101 + 40 * 5, 100), 41) == List.filled_by(40, depth => depth)
+  expect viewport.show(two_chains(40, 0, 100), 41) == second_chain
+  expect viewport.show(two_chains(40, 100 + 40 * 5, 100), 41) == second_chain
+  expect viewport.show(two_chains(40, 101 + 40 * 5, 100), 41) == List.filled_by(40, depth => depth)
 }
 
 // With the focus on main.c, its path and the three summaries around it would take five lines.
@@ -93,6 +139,16 @@ test "a shown row keeps its place when the display becomes crowded" {
   expect viewport.fold(crowded_tree(-5), budget: 3, focus: 4)[0] == :row(0, 0)
   expect viewport.fold(crowded_tree(-6), budget: 3, focus: 4)[0]
     == :crowded(index: 1, depth: 0, above: 1, below: 0)
+}
+
+test "a row that doesn't score has no bonus in a crowded display either" {
+  var viewport = Viewport<Text>.new(bonus: 5)
+  expect viewport.fold(crowded_tree(0), budget: 5, focus: 4)
+    == [:row(0, 0), :row(1, 0), :summary(2, 2, 1), :row(4, 1), :summary(5, 2, 0)]
+  expect viewport.fold(crowded_tree(0), budget: 3, focus: 4)
+    == [:row(0, 0), :row(1, 0), :crowded(4, 1, above: 2, below: 2)]
+  expect viewport.fold(crowded_tree(-1), budget: 3, focus: 4)
+    == [:crowded(1, 0, above: 1, below: 0), :crowded(4, 1, above: 2, below: 0), :summary(5, 2, 0)]
 }
 
 test "the bonus follows a row that has moved" {

@@ -32,3 +32,18 @@ test "the last frame has the failure, the running steps and the focus" {
           … 348 more
     """
 }
+
+test "the one running step is in every frame of a long build" {
+  set_time_limit(120s)
+
+  var rows = List<Row<Text>>(), labels = List<Text>(), viewport = Viewport<Text>.new(bonus: 5)
+  flatten(build_at(0), 0, edit rows, edit labels)
+  for edit row in rows { row.score = 0 }
+
+  files = List.filled_by(rows.size, index => index).filter(index => rows[index].depth == 3)
+  for running in files.first_items(600) {
+    rows[running].score = 10
+    expect viewport.fold(rows, height).any(line => line.shown_row() == running)
+    rows[running].score = 0
+  }
+}

@@ -1,6 +1,7 @@
 // Trees whose size or shape would expose recursion, or work that grows with the square of the rows.
 
 import outline { Line, Row, Viewport }
+import random
 
 const size = 100_000
 
@@ -45,4 +46,24 @@ test "a tree that goes far down and comes back a level at a time is folded" {
 
 test "a budget with no real limit shows everything, without a search" {
   expect fold_shape(row => row % 5, Int.max_value()).size == size
+}
+
+test "the only hit of a search is shown in a sidebar that was full of idle rows" {
+  set_time_limit(120s)
+
+  // At up to 8 levels deep, any row fits in 20 lines with its ancestors and their summaries.
+  var rng = random.new(1), rows = List<Row<Int>>(), depth = 0
+  for id in 0..36_418 {
+    rows.push(Row { id, depth })
+    depth = if rng.chance(0.5) { min(depth + 1, 8) } else { rng.between(max(depth - 2, 0), depth) }
+  }
+
+  var viewport = Viewport<Int>.new(bonus: 2)
+  _ = viewport.fold(rows, 20)
+  for _ in 0..20 {
+    hit = rng.below(rows.size)
+    rows[hit].score = 10
+    expect viewport.fold(rows, 20).any(line => line.shown_row() == hit)
+    rows[hit].score = 0
+  }
 }
