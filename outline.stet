@@ -68,13 +68,25 @@ spec fn Viewport.kept(self, rows: [Row<Id>], chosen: [Int]) -> Int {
   range_list(0, rows.size).count(index => chosen.has(index) and @shown.has(rows[index].id))
 }
 
+// How many of the rows at these indexes were shown last time, and score above 0 now.
+spec fn Viewport.bonuses(self, rows: [Row<Id>], chosen: [Int]) -> Int {
+  range_list(0, rows.size).count(index => {
+    chosen.has(index) and @shown.has(rows[index].id) and rows[index].score > 0
+  })
+}
+
 // Whether these are the indexes of just the rows that were shown last time.
 spec fn Viewport.showed(self, rows: [Row<Id>], indexes: [Int]) -> Bool {
   every index, row in rows { indexes.has(index) == @shown.has(row.id) }
 }
 
+// Whether none of the rows that were shown last time scores above 0 now.
+spec fn Viewport.is_idle(self, rows: [Row<Id>]) -> Bool {
+  every row in rows { row.score <= 0 or not @shown.has(row.id) }
+}
+
 spec fn Viewport.worth(self, rows: [Row<Id>], chosen: [Int]) -> Int {
-  total_score(rows, chosen) + @bonus * @kept(rows, chosen)
+  total_score(rows, chosen) + @bonus * @bonuses(rows, chosen)
 }
 
 // Returns at most `budget` lines, from top to bottom. `focus` is the index of a row that has to be
@@ -176,12 +188,12 @@ pub fn Viewport.fold(edit self, rows: [Row<Id>], budget: Int, focus: Int? = none
   }
 
   // No flicker: if just the same rows could be shown again, none of them goes unless the scores
-  // rise by more than the bonus for each one that does.
+  // rise, by more than the bonus for each one that goes and still scores above 0.
   claim if succeeds and rows.size > budget {
     chosen = layout.shown_rows(result)
     crowding = layout.crowding(chosen, rows.size, budget)
     every same: List<Int> {
-      dropped = before.kept(rows, same) - before.kept(rows, chosen)
+      dropped = before.bonuses(rows, same) - before.bonuses(rows, chosen)
       if before.showed(rows, same)
           and selection.is_allowed(same, tree_depths, budget, focus, crowding) {
         (every index in 0..rows.size {
@@ -191,11 +203,24 @@ pub fn Viewport.fold(edit self, rows: [Row<Id>], budget: Int, focus: Int? = none
     }
   }
 
+  // Idle rows keep nothing out: if none of the last fold's rows scores above 0, no choice has
+  // higher scores, whatever the bonus.
+  claim if succeeds and rows.size > budget and before.is_idle(rows) {
+    chosen = layout.shown_rows(result)
+    crowding = layout.crowding(chosen, rows.size, budget)
+    every rival: List<Int> {
+      if selection.is_allowed(rival, tree_depths, budget, focus, crowding) {
+        total_score(rows, rival) <= total_score(rows, chosen)
+      }
+    }
+  }
+
   // No line is spent on hiding a single row, unless that row is worth less than nothing.
   claim if succeeds {
     every line in result {
       if line is :summary(first, 1, _) {
-        rows[first].score + (if before.shown.has(rows[first].id) { before.bonus } else { 0 }) < 0
+        has_bonus = before.shown.has(rows[first].id) and rows[first].score > 0
+        rows[first].score + (if has_bonus { before.bonus } else { 0 }) < 0
       }
     }
   }

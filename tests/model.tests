@@ -15,11 +15,9 @@ type Merit = (Int, Int)
 
 fn with_row(merit: Merit, row: Row<Int>, history: History) -> Merit {
   (worth, kept) = merit
-  if history.ids.has(row.id) {
-    (worth + row.score + history.bonus, kept + 1)
-  } else {
-    (worth + row.score, kept)
-  }
+  was_shown = history.ids.has(row.id)
+  bonus = if was_shown and row.score > 0 { history.bonus } else { 0 }
+  (worth + row.score + bonus, kept + Int(was_shown))
 }
 
 fn parent_of(rows: [Row<Int>], index: Int) -> Int? {
@@ -312,15 +310,38 @@ test "a crowded display gets the best fold too" (seed: Int, bonus: u8) {
   }
 }
 
+fn any_frame(edit rng: random.Rng) -> Frame {
+  if rng.chance(0.5) {
+    crowded_frame(edit rng, 8)
+  } else {
+    random_frame(edit rng, 20, scores_from: -3)
+  }
+}
+
+fn shown_score(frame: Frame, lines: [Line]) -> Int {
+  lines.filter_map(line => line.shown_row()).sum(index => frame.rows[index].score)
+}
+
+test "after idle rows, the scores are as high as a new viewport's" (seed: Int, bonus: Size) {
+  var rng = random.new(seed), viewport = Viewport<Int>.new(bonus), seen = List<Int>()
+  for _ in 0..6 {
+    var frame = any_frame(edit rng)
+    for edit row in frame.rows {
+      if seen.has(row.id) { row.score = rng.between(-1, 0) }
+    }
+
+    var fresh = Viewport<Int>.new(bonus)
+    lines = viewport.fold(frame.rows, frame.budget, frame.focus)
+    expect shown_score(frame, lines)
+      == shown_score(frame, fresh.fold(frame.rows, frame.budget, frame.focus))
+    seen = lines.filter_map(line => line.shown_row()).map(index => frame.rows[index].id)
+  }
+}
+
 test "a repeated frame holds still, whatever came before it" (seed: Int, bonus: u8) {
   var rng = random.new(seed), viewport = Viewport<Int>.new(bonus % 8)
   for _ in 0..6 {
-    frame = if rng.chance(0.5) {
-      crowded_frame(edit rng, 8)
-    } else {
-      random_frame(edit rng, 20, scores_from: -3)
-    }
-
+    frame = any_frame(edit rng)
     lines = viewport.fold(frame.rows, frame.budget, frame.focus)
     expect viewport.fold(frame.rows, frame.budget, frame.focus) == lines
   }
