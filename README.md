@@ -40,9 +40,9 @@ app
 demo/main.stet is a longer example. It flattens a nested tree, and follows a build of 2,045 steps in twenty lines.
 
 ## How rows are chosen
-A tree that fits is shown whole. Otherwise `fold` returns the set of rows with the highest total score that fits in `budget` lines. Each row takes a line, and so does each of its ancestors and each run of hidden rows. A row whose id the last fold showed has `bonus` added to its score. Of sets with the same total, the one that keeps more of the last fold's rows wins, and then the one with the earlier rows. `focus` is optional, and is an index into `rows`.
+A tree that fits is shown whole. Otherwise `fold` returns the set of rows with the highest total score that fits in `budget` lines. Each row takes a line, and so does each of its ancestors and each run of hidden rows. A row has `bonus` added to its score if the last fold showed its id and its score in this fold is above 0. Of sets with the same total, the one that keeps more of the last fold's rows wins, whatever their scores, and then the one with the earlier rows. `focus` is optional, and is an index into `rows`.
 
-Keep the bonus small next to the scores that have to be seen. A new row has to beat the bonuses of all the rows that it pushes out, even those with a score of 0, and with its ancestors and summaries it can push out several. Give each row an id of its own, and don't make the bonus negative, or the display can change when nothing else has.
+The bonus stops rows that matter from trading places, so make it about as large as the changes in score that you want ignored. Give a score of 0 to rows that don't matter, such as folders and finished steps. They get no bonus, so they hold still only until their lines can be put to better use. Whole sets are compared, so a new row has to beat the scores and bonuses of all the rows that it pushes out, and with its ancestors and summaries it can push out several. If most of your rows score above 0, keep the bonus small next to the scores that have to be seen. Give each row an id of its own, and don't make the bonus negative, or the display can change when nothing else has.
 
 | Line | What it is |
 |-|-|
@@ -69,9 +69,10 @@ These are claims on `Viewport.fold`, in outline.stet. They hold for every tree, 
 
 **Which rows are chosen,** when the tree doesn't fit. Call a set of rows *allowed* if it has its rows' ancestors, has the focus if the focus's path fits, and fits the budget with a line for each row and each summary. If there's no such set, the allowed ones are those that leave the fewest summaries without a line.
 - You get an allowed set. It only has crowded lines if some summary has no line, and then every line is used.
-- No allowed set has a higher total score, with the bonus added for each row that was shown last time.
-- An allowed set that keeps more of those rows has a lower total, and never an equal one. If sets tie on both counts, the earlier rows win.
-- So if last time's rows are still an allowed set, none of them goes unless the scores that you see beat theirs by more than the bonus for each row that goes.
+- No allowed set has a higher total score, with the bonus added for each row that was shown last time and scores above 0 now.
+- So if none of last time's rows scores above 0, no allowed set has higher scores, however large the bonus is.
+- An allowed set that keeps more of last time's rows, whatever they score, has a lower total, and never an equal one. If sets tie on both counts, the earlier rows win.
+- So if last time's rows are still an allowed set, none of them goes unless the scores that you see beat theirs, by more than the bonus for each row that goes and still scores above 0.
 - No line is spent on a summary of one row, unless that row's score, with any bonus, is negative.
 
 **From one call to the next**

@@ -50,8 +50,9 @@ Refusal is Shown {
 // A display that a tree is folded into, again and again. It remembers which rows it showed last.
 pub type Viewport<Id: Key + Copy + Owned> { bonus: Int, shown: Set<Id> }
 
-// The bonus is added to the score of each row that the last fold showed, so that small changes in
-// the scores don't make rows come and go. A rival has to beat the bonus, and not just equal it.
+// A row that the last fold showed has the bonus added to its score, if that's above 0, so that
+// small changes in the scores don't make rows come and go. A rival has to beat the bonus, and not
+// just equal it.
 pub fn Viewport.new(bonus: Int) -> Viewport<Id> {
   claim result.bonus == bonus and result.shown.is_empty()
 
@@ -293,13 +294,15 @@ fn ids_at<Id: Key + Copy + Owned>(rows: [Row<Id>], indexes: [Int]) -> Set<Id> {
   Set.of(indexes.map(index => rows[index].id))
 }
 
-// A row that was shown last time gets 1 on top of its bonus, so that it wins a tie. A point of
+// A row that was shown last time gets 1, with or without a bonus, so that it wins a tie. A point of
 // score is scaled to be more than all of those together, so they decide nothing else.
 fn Viewport.value_of(self, row: Row<Id>, tree_size: Size) -> Value {
   claim result == @scaled_value(row, tree_size + 1)
 
   point = i128(tree_size) + 1
-  if @shown.has(row.id) { (i128(row.score) + @bonus) * point + 1 } else { row.score * point }
+  if not @shown.has(row.id) { return row.score * point }
+  bonus = if row.score > 0 { @bonus } else { 0 }
+  (i128(row.score) + bonus) * point + 1
 }
 
 fn refusal(depths: [Int], budget: Int, focus: Int?) -> Refusal? {

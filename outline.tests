@@ -83,9 +83,14 @@ test "a row that was only filler has the bonus as soon as it scores" {
   expect viewport.fold(three_roots(a: 1, c: 7), 2) == [:summary(0, 2, 0), :row(2, 0)]
 }
 
-// Two chains of this length, where only the last row of each has a score.
-fn two_chains(length: Int, first_score: Int, second_score: Int) -> List<Row<Int>> {
-  var rows = List.filled_by(2 * length, id => Row { id, depth: id % length })
+// Two chains of this length, where the last row of each has a score of its own.
+fn two_chains(
+  length: Int,
+  first_score: Int,
+  second_score: Int,
+  ancestor_score: Int = 0,
+) -> List<Row<Int>> {
+  var rows = List.filled_by(2 * length, id => Row { id, depth: id % length, score: ancestor_score })
   rows[length - 1].score = first_score
   rows[2 * length - 1].score = second_score
   rows
@@ -103,11 +108,27 @@ test "ancestors that don't score add nothing to a row's bonus" {
 }
 
 test "many shown rows outlast a tie together, but not a single point more" {
+  (ancestor_score, bonuses) = each((0, 1), (1, 40))
   var viewport = Viewport<Int>.new(bonus: 5)
   second_chain = List.filled_by(40, depth => 40 + depth)
-  expect viewport.show(two_chains(40, 0, 100), 41) == second_chain
-  expect viewport.show(two_chains(40, 100 + 40 * 5, 100), 41) == second_chain
-  expect viewport.show(two_chains(40, 101 + 40 * 5, 100), 41) == List.filled_by(40, depth => depth)
+  tie = 100 + bonuses * 5
+  expect viewport.show(two_chains(40, 0, 100, ancestor_score), 41) == second_chain
+  expect viewport.show(two_chains(40, tie, 100, ancestor_score), 41) == second_chain
+  expect viewport.show(two_chains(40, tie + 1, 100, ancestor_score), 41)
+    == List.filled_by(40, depth => depth)
+}
+
+test "idle rows count in a tie, even against a shown row that scores" {
+  (hit_score, shown) = each((5, "a b c"), (6, "src lib hit"))
+  var viewport = Viewport<Text>.new(bonus: 5)
+  folders = roots([("src", 0)]) + [Row { id: "lib", depth: 1 }]
+  expect viewport.show(roots([("b", 1)]) + folders, 4) == ["b", "src", "lib"]
+
+  // With the new rows between them, b and the two folders no longer fit together.
+  rows = roots([("a", 0), ("b", 1), ("c", 0)])
+    + folders
+    + [Row { id: "hit", depth: 2, score: hit_score }]
+  expect viewport.show(rows, 4).join(" ") == shown
 }
 
 // With the focus on main.c, its path and the three summaries around it would take five lines.
@@ -134,10 +155,15 @@ test "a crowded display doesn't spend a line on hiding one valuable row" {
 }
 
 test "a shown row keeps its place when the display becomes crowded" {
-  var viewport = Viewport<Text>.new(bonus: 5)
-  expect viewport.fold(crowded_tree(0), budget: 5, focus: 4)[0] == :row(0, 0)
-  expect viewport.fold(crowded_tree(-5), budget: 3, focus: 4)[0] == :row(0, 0)
-  expect viewport.fold(crowded_tree(-6), budget: 3, focus: 4)[0]
+  var viewport = Viewport<Text>.new(bonus: 5), rows = crowded_tree(1)
+  expect viewport.fold(rows, budget: 5, focus: 4)[0] == :row(0, 0)
+
+  // Without tests, docs is a hidden run by itself, so it's a rival for the one spare line.
+  rows.truncate(6)
+  rows[5].score = 6
+  expect viewport.fold(rows, budget: 3, focus: 4)[0] == :row(0, 0)
+  rows[5].score = 7
+  expect viewport.fold(rows, budget: 3, focus: 4)[0]
     == :crowded(index: 1, depth: 0, above: 1, below: 0)
 }
 
@@ -157,10 +183,11 @@ test "the bonus follows a row that has moved" {
   expect viewport.show(roots([("new", 12), ("c", 9), ("b", 0), ("a", 10)]), 2) == ["a"]
 }
 
-test "rows with the same id share the bonus" {
+test "rows with the same id share the bonus, where they score" {
   var viewport = Viewport<Text>.new(bonus: 5)
   expect viewport.show(roots([("a", 1), ("b", 0), ("c", 0)]), 2) == ["a"]
-  expect viewport.show(roots([("a", 0), ("a", 0), ("b", 4), ("c", 4)]), 3) == ["a", "a"]
+  expect viewport.show(roots([("a", 1), ("a", 1), ("b", 5), ("c", 5)]), 3) == ["a", "a"]
+  expect viewport.show(roots([("a", 1), ("a", 0), ("b", 4), ("c", 4)]), 3) == ["a", "c"]
 }
 
 test "scores and bonuses at the ends of Int's range are compared exactly" {

@@ -3,7 +3,9 @@
 part of outline
 
 spec fn Viewport.scaled_value(self, row: Row<Id>, point: Int) -> Int {
-  if @shown.has(row.id) { (row.score + @bonus) * point + 1 } else { row.score * point }
+  was_shown = @shown.has(row.id)
+  (if was_shown and row.score > 0 { row.score + @bonus } else { row.score }) * point
+    + Int(was_shown)
 }
 
 spec fn Viewport.has_values(self, rows: [Row<Id>], values: [Value]) -> Bool {
@@ -25,8 +27,12 @@ proof fn total_is_scaled<Id: Key + Copy + Owned>(
     done = range_list(0, end)
     score = done.sum(index => if chosen.has(index) { rows[index].score } else { 0 })
     kept = done.count(index => chosen.has(index) and viewport.shown.has(rows[index].id))
+    bonuses = done.count(index => {
+      chosen.has(index) and viewport.shown.has(rows[index].id) and rows[index].score > 0
+    })
+
     done.sum(index => if chosen.has(index) { values[index] } else { 0 })
-      == (score + viewport.bonus * kept) * (rows.size + 1) + kept
+      == (score + viewport.bonus * bonuses) * (rows.size + 1) + kept
   }
 }
 
