@@ -1,3 +1,7 @@
+import runtime
+import sim
+import tasks
+
 // Makes a list of roots, each named by its id.
 fn roots(scored: [(Str, Int)]) -> List<Row<Text>> {
   scored.map(((id, score)) => Row<Text> { id, depth: 0, score })
@@ -195,6 +199,18 @@ test "scores and bonuses at the ends of Int's range are compared exactly" {
   var viewport = Viewport<Text>.new(bonus: most)
   rows = roots([("a", most - 1), ("b", most), ("c", Int.min_value()), ("d", most), ("e", most)])
   for _ in 0..2 { expect viewport.show(rows, 3) == ["d", "e"] }
+}
+
+test "a negative bonus is refused, with a reason that names it" {
+  bonus = each(-1, -5, Int.min_value())
+  sim.allow_panics(1)
+  expect tasks.isolated(() => Viewport<Text>.new(bonus).bonus) fails tasks.StopReport { .. }
+  expect runtime.last_stop()?.message == "a viewport's bonus can't be negative: \{bonus}"
+}
+
+test "a bonus of 0 or more is taken as it's given" {
+  bonus = each(0, 1, Int.max_value())
+  expect Viewport<Text>.new(bonus).bonus == bonus
 }
 
 test "an empty tree takes no lines" {
