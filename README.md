@@ -42,7 +42,7 @@ demo/main.stet is a longer example. It flattens a nested tree, and follows a bui
 ## How rows are chosen
 A tree that fits is shown whole. Otherwise `fold` returns the set of rows with the highest total score that fits in `budget` lines. Each row takes a line, and so does each of its ancestors and each run of hidden rows. A row has `bonus` added to its score if the last fold showed its id and its score in this fold is above 0. Of sets with the same total, the one that keeps more of the last fold's rows wins, whatever their scores, and then the one with the earlier rows. `focus` is optional, and is an index into `rows`.
 
-The bonus stops rows that matter from trading places, so make it about as large as the changes in score that you want ignored. Give a score of 0 to rows that don't matter, such as folders and finished steps. They get no bonus, so they hold still only until their lines can be put to better use. Whole sets are compared, so a new row has to beat the scores and bonuses of all the rows that it pushes out, and with its ancestors and summaries it can push out several. If most of your rows score above 0, keep the bonus small next to the scores that have to be seen. Give each row an id of its own, and don't make the bonus negative, or the display can change when nothing else has.
+The bonus stops rows that matter from trading places, so make it about as large as the changes in score that you want ignored. Give a score of 0 to rows that don't matter, such as folders and finished steps. They get no bonus, so they hold still only until their lines can be put to better use. Whole sets are compared, so a new row has to beat the scores and bonuses of all the rows that it pushes out, and with its ancestors and summaries it can push out several. If most of your rows score above 0, keep the bonus small next to the scores that have to be seen. Give each row an id of its own, or the display can change when nothing else has.
 
 | Line | What it is |
 |-|-|
@@ -54,17 +54,19 @@ Every line has `depth()`, `shown_row()` and `hidden_count()`.
 
 `fold` fails with `:misplaced_row` if a depth is negative or a row has no parent, with `:no_such_focus` if the focus isn't a row's index, and with `:no_room` if the budget is negative, or is 0 and there are rows.
 
+`Viewport.new` refuses a negative bonus by a panic that names it, since that could make the display alternate forever. If your bonus comes from outside, such as a setting, check it first.
+
 Unless the whole tree fits, time and memory grow with the rows times the budget. On one core, bench/main.stet folds 5,000 rows into 20 lines in about 0.5 ms, and a million rows into 50 lines in about 0.25 s. A very tall display costs far more: 20,000 rows into 19,999 lines take about 1.5 s and 400 MB.
 
 ## What's proved
-These are claims on `Viewport.fold`, in outline.stet. They hold for every tree, budget, focus, score, bonus and history. The proofs are checked for ids of Int and Text.
+These are claims in outline.stet and proved.stet. They hold for every tree, budget, focus, score, bonus and history. The proofs are checked for ids of Int and Text, or just Text for a repeated frame.
 
 **What you see**
 - The result never has more lines than the budget.
 - Every shown row has its ancestors shown.
 - The focus is shown whenever the budget has a line for it and for each of its ancestors.
 - The shown rows plus the hidden counts equal the size of the tree. Each row is accounted for exactly once, in order, and each line has the depth that's described above.
-- A tree that fits is shown whole. If neither the bonus nor any score is negative, a tree that doesn't fit uses every line.
+- A tree that fits is shown whole. If no score is negative, a tree that doesn't fit uses every line.
 - Each run of hidden rows is counted in one place.
 
 **Which rows are chosen,** when the tree doesn't fit. Call a set of rows *allowed* if it has its rows' ancestors, has the focus if the focus's path fits, and fits the budget with a line for each row and each summary. If there's no such set, the allowed ones are those that leave the fewest summaries without a line.
@@ -73,11 +75,13 @@ These are claims on `Viewport.fold`, in outline.stet. They hold for every tree, 
 - So if none of last time's rows scores above 0, no allowed set has higher scores, however large the bonus is.
 - An allowed set that keeps more of last time's rows, whatever they score, has a lower total, and never an equal one. If sets tie on both counts, the earlier rows win.
 - So if last time's rows are still an allowed set, none of them goes unless the scores that you see beat theirs, by more than the bonus for each row that goes and still scores above 0.
-- No line is spent on a summary of one row, unless that row's score, with any bonus, is negative.
+- No line is spent on a summary of one row, unless that row's score is negative.
 
 **From one call to the next**
 - A new viewport remembers nothing. After a fold, it remembers the ids of just the rows that it showed, and its bonus never changes.
-- Only the bad input that's listed above is refused, the reason given is true, and a refusal leaves the viewport as it was.
+- No viewport has a negative bonus.
+- If the ids are distinct, folding the same frame again gives the same lines.
+- `fold` only refuses the bad input that's listed above, the reason given is true, and a refusal leaves the viewport as it was.
 - A fold always ends, with no overflow or bad index. It can still run out of memory, and it panics if the rows times the budget is too large for any memory to hold.
 
 The longer arguments are in proofs/. A plan is shown to follow a recurrence, and the recurrence to beat every allowed set. A crowded display has an argument of its own.
@@ -86,7 +90,7 @@ The longer arguments are in proofs/. A plan is shown to follow a recurrence, and
 - In a crowded result, which summaries still get a line, which row carries each of the others, and that a row with nothing to carry is a plain `:row`.
 - That a misplaced row in a refusal is the first one, and the text of each refusal.
 - That `depth()`, `shown_row()` and `hidden_count()` return what a line holds. The claims read the lines through them.
-- That folding the same frame again changes nothing, given distinct ids and a bonus that isn't negative.
+- That `Viewport.new` accepts a bonus of 0 or more, and the text of its panic.
 
 The tests also compare whole results with two models that share no code with the package. One tries every set of rows, on every shape of tree up to 7 rows with each budget and focus, and on random sequences of frames of up to 10 rows. The other goes up to 300 rows, to 140 lines, and to crowded displays that are 40 levels deep.
 

@@ -48,14 +48,16 @@ Refusal is Shown {
 }
 
 // A display that a tree is folded into, again and again. It remembers which rows it showed last.
-pub type Viewport<Id: Key + Copy + Owned> { bonus: Int, shown: Set<Id> }
+pub type Viewport<Id: Key + Copy + Owned> { bonus: Int, shown: Set<Id> } where bonus >= 0
 
 // A row that the last fold showed has the bonus added to its score, if that's above 0, so that
 // small changes in the scores don't make rows come and go. A rival has to beat the bonus, and not
-// just equal it.
+// just equal it. It panics if the bonus is negative, which could make rows alternate forever.
 pub fn Viewport.new(bonus: Int) -> Viewport<Id> {
   claim result.bonus == bonus and result.shown.is_empty()
 
+  // A failure or a `require` would have to be dealt with even by callers whose bonus is good.
+  if bonus < 0 { panic("a viewport's bonus can't be negative: {bonus}") }
   Viewport { bonus, shown: Set() }
 }
 
@@ -216,24 +218,26 @@ pub fn Viewport.fold(edit self, rows: [Row<Id>], budget: Int, focus: Int? = none
     }
   }
 
-  // No line is spent on hiding a single row, unless that row is worth less than nothing.
+  // No line is spent on hiding a single row, unless its score is negative.
   claim if succeeds {
     every line in result {
-      if line is :summary(first, 1, _) {
-        has_bonus = before.shown.has(rows[first].id) and rows[first].score > 0
-        rows[first].score + (if has_bonus { before.bonus } else { 0 }) < 0
-      }
+      if line is :summary(first, 1, _) { rows[first].score < 0 }
     }
   }
 
-  // No line is left blank while a row is hidden, unless a score or the bonus is negative.
-  claim if succeeds and before.bonus >= 0 and rows.all(row => row.score >= 0) {
-    result.size == min(rows.size, budget)
-  }
+  // No line is left blank while a row is hidden, unless a score is negative.
+  claim if succeeds and rows.all(row => row.score >= 0) { result.size == min(rows.size, budget) }
 
   // A tree that fits is shown whole.
   claim if succeeds and rows.size <= budget {
     every index in 0..rows.size { layout.shows(result, index) }
+  }
+
+  // The lines depend on the past only through which rows are chosen.
+  claim if succeeds {
+    chosen = layout.shown_rows(result)
+    tree.are_rows_in_order(chosen, rows.size)
+      and result == layout.lay_out(tree_depths, chosen, budget)
   }
 
   // The viewport remembers just the rows that it showed, and keeps its bonus.
@@ -261,7 +265,7 @@ pub fn Viewport.fold(edit self, rows: [Row<Id>], budget: Int, focus: Int? = none
     }
   }
 
-  prove if rows.size > budget and @bonus >= 0 and rows.all(row => row.score >= 0) {
+  prove if rows.size > budget and rows.all(row => row.score >= 0) {
     layout.lines_taken(shown, 0, rows.size) >= budget
   } by {
     if layout.lines_taken(shown, 0, rows.size) <= budget {

@@ -45,7 +45,7 @@ test "a shown row keeps its place until a rival beats its bonus" {
 }
 
 test "an earlier row that only equals the bonus doesn't take a shown row's place" {
-  bonus = each(5, 0, -5)
+  bonus = each(5, 0)
   var viewport = Viewport<Text>.new(bonus)
   expect viewport.show(roots([("a", 0), ("b", 0), ("c", 10)]), 2) == ["c"]
   expect viewport.show(roots([("a", 10 + bonus), ("b", 0), ("c", 10)]), 2) == ["c"]

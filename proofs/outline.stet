@@ -67,3 +67,46 @@ proof fn totals_rank_by_worth<Id: Key + Copy + Owned>(
   total_is_scaled(viewport, rows, values, a)
   total_is_scaled(viewport, rows, values, b)
 }
+
+// Whether a viewport would choose these rows over the rival: by worth, then by the rows that are
+// kept, and then by the earlier rows.
+spec fn Viewport.prefers(self, rows: [Row<Id>], chosen: [Int], rival: [Int]) -> Bool {
+  @worth(rows, rival) < @worth(rows, chosen)
+    or (@worth(rows, rival) == @worth(rows, chosen)
+      and (@kept(rows, rival) < @kept(rows, chosen)
+        or (@kept(rows, rival) == @kept(rows, chosen)
+          and selection.is_earliest(chosen, rival, rows.size))))
+}
+
+// Showing the best rows only adds to their lead, so they're chosen again.
+internal proof fn best_rows_stay_best<Id: Key + Copy + Owned>(
+  before: Viewport<Id>,
+  after: Viewport<Id>,
+  rows: [Row<Id>],
+  first: [Int],
+  second: [Int],
+) {
+  require after.bonus == before.bonus and after.showed(rows, first)
+  require before.prefers(rows, first, second) and after.prefers(rows, second, first)
+  claim every index in 0..rows.size { first.has(index) == second.has(index) }
+
+  // The second choice gives up at least as many bonuses now as it would have the first time.
+  spec lead_before = before.bonuses(rows, first) - before.bonuses(rows, second)
+  spec lead_after = after.bonuses(rows, first) - after.bonuses(rows, second)
+  prove lead_before <= lead_after
+  scaling_keeps_order(lead_before, lead_after, before.bonus)
+
+  // So it can only tie, and to win the tie it has to keep all of the first choice's rows.
+  prove after.kept(rows, first) <= after.kept(rows, second)
+  prove every index in 0..rows.size {
+    if first.has(index) { second.has(index) }
+  }
+
+  // Then it would have tied the first time too, and won with any row that it adds.
+  prove lead_after == 0
+  prove before.kept(rows, first) <= before.kept(rows, second)
+  prove selection.is_earliest(first, second, rows.size)
+  prove every end in 0..=rows.size {
+    every index in 0..end { first.has(index) == second.has(index) }
+  }
+}

@@ -259,7 +259,7 @@ fn random_frame(edit rng: random.Rng, size: Size, scores_from: Int) -> Frame {
   Frame { rows, budget: rng.between(1, min(size, 30)), focus }
 }
 
-test "each frame gets the best fold, given what the last one showed" (seed: Int, bonus: i8) {
+test "each frame gets the best fold, given what the last one showed" (seed: Int, bonus: u8) {
   var rng = random.new(seed), viewport = Viewport<Int>.new(bonus), history = History { bonus }
   for _ in 0..4 {
     size = rng.between(6, 10)
@@ -300,7 +300,7 @@ fn crowded_frame(edit rng: random.Rng, levels: Int) -> Frame {
 test "a crowded display gets the best fold too" (seed: Int, bonus: u8) {
   set_time_limit(120s)
 
-  var history = History { bonus: Int(bonus % 4) - 1 }
+  var history = History { bonus: bonus % 4 }
   var rng = random.new(seed), viewport = Viewport<Int>.new(history.bonus)
   for levels in [3, 4, 12, rng.between(12, 40)] {
     frame = crowded_frame(edit rng, levels)
