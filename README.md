@@ -40,15 +40,19 @@ app
 demo/main.stet is a longer example. It flattens a nested tree, and follows a build of 2,045 steps in twenty lines.
 
 ## How rows are chosen
-A tree that fits is shown whole. Otherwise `fold` returns the set of rows with the highest total score that fits in `budget` lines. Each row takes a line, and so does each of its ancestors and each run of hidden rows. A row has `bonus` added to its score if the last fold showed its id and its score in this fold is above 0. Of sets with the same total, the one that keeps more of the last fold's rows wins, whatever their scores, and then the one with the earlier rows. `focus` is optional, and is an index into `rows`.
+A tree that fits is shown whole. Otherwise `fold` returns the set of rows with the highest total score that fits in `budget` lines. Each row takes a line, and so does each of its ancestors and each run of hidden rows. A row has `bonus` added to its score if the last fold showed its id and its score in this fold is above 0. Of sets with the same total, the one that keeps more of the last fold's rows wins, whatever their scores, and then the one with the earlier rows. So if last time's rows no longer fit together, one of them can lose to a set that only equals its bonus. `focus` is optional, and is an index into `rows`.
 
-The bonus stops rows that matter from trading places, so make it about as large as the changes in score that you want ignored. Give a score of 0 to rows that don't matter, such as folders and finished steps. They get no bonus, so they hold still only until their lines can be put to better use. Whole sets are compared, so a new row has to beat the scores and bonuses of all the rows that it pushes out, and with its ancestors and summaries it can push out several. If most of your rows score above 0, keep the bonus small next to the scores that have to be seen. Give each row an id of its own, or the display can change when nothing else has.
+The bonus stops rows that matter from trading places, so make it about as large as the changes in score that you want ignored. Give a score of 0 to rows that don't matter, such as folders and finished steps. They get no bonus, so they hold still only until their lines can be put to better use. Whole sets are compared, so a new row has to beat the scores and bonuses of all the rows that it pushes out, and with its ancestors and summaries it can push out several. If most of your rows score above 0, keep the bonus small next to the scores that have to be seen.
+
+Give each row an id of its own, or the display can change when nothing else has. Repeated ids are accepted, and those rows share the bonus where their scores are above 0.
 
 | Line | What it is |
 |-|-|
 | `:row(index, depth)` | The row at `rows[index]`. |
-| `:summary(first, count, depth)` | `count` hidden rows, starting at `rows[first]`. It's as deep as the shallowest of them. |
+| `:summary(first, count, depth)` | `count` hidden rows, starting at `rows[first]`. One summary covers a whole hidden run, across depths, and is as deep as its shallowest row. |
 | `:crowded(index, depth, above, below)` | A row, with the counts of the rows hidden directly above and below it. You only get these when the focus and its ancestors fit but their summaries don't. |
+
+As few summaries as possible are crowded, and no more are crowded to make room for a valuable row. So a crowded display only shows a row that's off the focus's path if it would otherwise be a hidden run by itself.
 
 Every line has `depth()`, `shown_row()` and `hidden_count()`.
 
@@ -56,7 +60,7 @@ Every line has `depth()`, `shown_row()` and `hidden_count()`.
 
 `Viewport.new` refuses a negative bonus by a panic that names it, since that could make the display alternate forever. If your bonus comes from outside, such as a setting, check it first.
 
-Unless the whole tree fits, time and memory grow with the rows times the budget. On one core, bench/main.stet folds 5,000 rows into 20 lines in about 0.5 ms, and a million rows into 50 lines in about 0.25 s. A very tall display costs far more: 20,000 rows into 19,999 lines take about 1.5 s and 400 MB.
+Unless the whole tree fits, time and memory grow with the rows times the budget, and there's no limit on that. On one core, bench/main.stet folds 5,000 rows into 20 lines in about 0.5 ms, and a million rows into 50 lines in about 0.25 s. A very tall display costs far more: 20,000 rows into 19,999 lines take about 1.5 s and 400 MB.
 
 ## What's proved
 These are claims in outline.stet and proved.stet. They hold for every tree, budget, focus, score, bonus and history. The proofs are checked for ids of Int and Text, or just Text for a repeated frame.
