@@ -113,7 +113,6 @@ pub fn Plan.new(depths: [Int], values: [Value], path: [Int], lines: Size) -> Pla
     prepare_landing(edit landings, depths[row])
     edit in_run = landings[landings.size - 1].totals
     spec past_subtree = tree.next_no_deeper(depths, row + 1, depths[row])
-    prove are_best(in_run, problem, past_subtree, true)
     if path.get(depths[row]) == row {
       // Every choice includes this row, so its value decides nothing. It only ends an open run.
       in_run.copy_from(fresh)

@@ -196,9 +196,10 @@ proof fn picked_rows_are_best(
   lone_rows_take_no_line(path, shown, size, size)
   lone_rows_have_ancestors(depths, path, shown)
 
+  spec bar = best_left_out(values, path, shown, size)
+
   // If each line is charged the value of the best row that's left out, no picked row makes a loss,
   // and no other row makes a profit.
-  spec bar = best_left_out(values, path, shown, size)
   prove clears_bar(values, path, shown, bar, is_full)
   prove every rival: List<Int> {
     if extends(rival, depths, path)
