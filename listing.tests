@@ -1,0 +1,30 @@
+const two_trees: List<Int> = [0, 1, 2, 2, 1, 2, 3, 0, 1]
+
+fn listing_of(closed: [Int], focus: Int? = none) -> Listing {
+  Listing(two_trees, List.filled_by(two_trees.size, index => closed.has(index)), focus)
+}
+
+fn Listing.all_starts(self) -> List<Int> {
+  List.filled_by(@depths.size + 1, position => @start(position))
+}
+
+test "every row is listed if no closed row has any inside" {
+  listing = listing_of(each([], [2, 6, 8]))
+  expect listing.depths == two_trees
+  expect listing.all_starts() == [0, 1, 2, 3, 4, 5, 6, 7, 8, 9]
+  expect listing.position(6) == 6
+}
+
+test "the rows inside closed rows are left out" {
+  listing = listing_of([1, 5, 7])
+  expect listing.depths == [0, 1, 1, 2, 0]
+  expect listing.all_starts() == [0, 1, 4, 5, 7, 9]
+  expect listing.position(5) == 3
+}
+
+test "the focus opens the rows that it's inside, and no others" {
+  closed: List<Int> = [0, 1, 4, 5, 7]
+  expect listing_of(closed).all_starts() == [0, 7, 9]
+  expect listing_of(closed, focus: 5).all_starts() == [0, 1, 4, 5, 7, 9]
+  expect listing_of(closed, focus: 6).all_starts() == [0, 1, 4, 5, 6, 7, 9]
+}
