@@ -1,5 +1,6 @@
 // Turns a choice of rows into lines, with a summary for each run of hidden rows.
 
+import ./listing { Listing }
 import ./tree
 
 // One line of the display. An index is a position in the tree's rows, and a depth is the number of
@@ -11,11 +12,14 @@ pub type Line =
   // A row that also reports how many rows are hidden directly above and below it, because there was
   // no room for their summaries.
   | crowded(index: Int, depth: Int, above: Size, below: Size)
+  // A closed row, with the number of rows inside it. `above` and `below` are as for a crowded row,
+  // and are both 0 unless the display is crowded.
+  | closed(index: Int, depth: Int, inside: Size, above: Size, below: Size)
 
 // The index of the row that this line shows, or none for a summary.
 pub fn Line.shown_row(self) -> Int? {
   match self {
-    :row(index, _) | :crowded(index, _, _, _) => index
+    :row(index, _) | :crowded(index, _, _, _) | :closed(index, _, _, _, _) => index
     :summary(_, _, _) => none
   }
 }
@@ -26,12 +30,16 @@ pub fn Line.hidden_count(self) -> Int {
     :row(_, _) => 0
     :summary(_, count, _) => count
     :crowded(_, _, above, below) => above + below
+    :closed(_, _, inside, above, below) => above + inside + below
   }
 }
 
 pub fn Line.depth(self) -> Int {
   match self {
-    :row(_, depth) | :summary(_, _, depth) | :crowded(_, depth, _, _) => depth
+    :row(_, depth)
+      | :summary(_, _, depth)
+      | :crowded(_, depth, _, _)
+      | :closed(_, depth, _, _, _) => depth
   }
 }
 
@@ -40,7 +48,7 @@ pub spec fn Line.start(self) -> Int {
   match self {
     :row(index, _) => index
     :summary(first, _, _) => first
-    :crowded(index, _, above, _) => index - above
+    :crowded(index, _, above, _) | :closed(index, _, _, above, _) => index - above
   }
 }
 
@@ -50,6 +58,7 @@ pub spec fn Line.end(self) -> Int {
     :row(index, _) => index + 1
     :summary(first, count, _) => first + count
     :crowded(index, _, _, below) => index + 1 + below
+    :closed(index, _, inside, _, below) => index + 1 + inside + below
   }
 }
 
@@ -160,9 +169,11 @@ pub fn lines_needed(shown: [Int], tree_size: Int) -> Int {
   if next < tree_size { lines + 1 } else { lines }
 }
 
-// Gives a line to each row in `shown`, which is in ascending order, and what's left of the budget
-// to summaries.
-pub fn lay_out(depths: [Int], shown: [Int], budget: Int) -> List<Line> {
+// Gives a line to each row in `shown`, and what's left of the budget to summaries. `shown` has
+// positions in the listing, in ascending order, and the lines have indexes in the whole tree.
+pub fn lay_out(listing: Listing, shown: [Int], budget: Int) -> List<Line> {
+  spec depths = listing.depths
+
   proved require tree.are_rows_in_order(shown, depths.size)
   proved require shown.size <= budget and (budget > 0 or depths.is_empty())
   claim result.size <= budget
@@ -182,7 +193,7 @@ pub fn lay_out(depths: [Int], shown: [Int], budget: Int) -> List<Line> {
   claim is_crowded(result) == (lines_taken(shown, 0, depths.size) > budget)
 
   tail_start = if shown.last() is some(last) { last + 1 } else { 0 }
-  tail_count = depths.size - tail_start
+  tail_count = listing.count(tail_start, listing.depths.size)
 
   // The last run is the first to get a line, since it's the only one that would otherwise be
   // counted below a row and not above one.
@@ -215,28 +226,35 @@ pub fn lay_out(depths: [Int], shown: [Int], budget: Int) -> List<Line> {
     proof lines_to_next_row(shown, depths.size, done, next)
 
     if row > next and spare > 0 {
-      lines.push(summarize(depths, next, row))
+      lines.push(summarize(listing, next, row))
       spare -= 1
       next = row
     }
 
     below = if row + 1 == tail_start and not tail_has_line { tail_count } else { 0 }
-    lines.push(row_line(row, depths[row], row - next, below))
+    lines.push(row_line(listing, row, listing.count(next, row), below))
     next = row + 1
   }
 
   proof lines_to_next_row(shown, depths.size, shown.size, next)
-  if tail_has_line { lines.push(summarize(depths, tail_start, depths.size)) }
+  if tail_has_line {
+    lines.push(summarize(listing, tail_start, listing.depths.size))
+  }
+
   lines
 }
 
-fn row_line(index: Int, depth: Int, above: Size, below: Size) -> Line {
+fn row_line(listing: Listing, position: Int, above: Size, below: Size) -> Line {
+  index = listing.start(position)
+  depth = listing.depths[position]
+  inside = listing.count(position, position + 1) - 1
+  if inside > 0 { return :closed(index, depth, inside, above, below) }
   if above == 0 and below == 0 { :row(index, depth) } else { :crowded(index, depth, above, below) }
 }
 
-fn summarize(depths: [Int], first: Int, end: Int) -> Line {
-  require 0 <= first < end <= depths.size
+fn summarize(listing: Listing, first: Int, end: Int) -> Line {
+  require 0 <= first < end <= listing.depths.size
 
-  depth = depths[first..end].min() else panic("a hidden run has at least one row")
-  :summary(first, end - first, depth)
+  depth = listing.depths[first..end].min() else panic("a hidden run has at least one row")
+  :summary(listing.start(first), listing.count(first, end), depth)
 }

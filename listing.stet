@@ -41,6 +41,9 @@ pub fn Listing.start(self, position: Int) -> Int {
   if @starts is some(starts) { starts[position] } else { position }
 }
 
+// How many rows of the whole tree the listed rows in `from..end` stand for.
+pub fn Listing.count(self, from: Int, end: Int) -> Int { @start(end) - @start(from) }
+
 // The position of a listed row.
 pub fn Listing.position(self, index: Int) -> Int {
   if @starts is some(starts) { starts.partition_point(start => start < index) } else { index }

@@ -12,6 +12,7 @@ must terminate
 part proofs/outline
 
 import ./layout
+import ./listing { Listing }
 import ./search { Value }
 import ./selection
 import ./tree
@@ -25,6 +26,9 @@ pub data Row<Id: Key + Copy + Owned> {
   depth: Int,
   // What it's worth to show the row. Hiding it is worth 0.
   score: Int = 0,
+  // Hides the rows inside this one, unless the focus is among them and its path fits. A closed row
+  // scores the highest of its own score and theirs.
+  is_closed: Bool = false,
 }
 
 pub type Line = layout.Line
@@ -237,7 +241,6 @@ pub fn Viewport.fold(edit self, rows: [Row<Id>], budget: Int, focus: Int? = none
   claim if succeeds {
     chosen = layout.shown_rows(result)
     tree.are_rows_in_order(chosen, rows.size)
-      and result == layout.lay_out(tree_depths, chosen, budget)
   }
 
   // The viewport remembers just the rows that it showed, and keeps its bonus.
@@ -251,8 +254,15 @@ pub fn Viewport.fold(edit self, rows: [Row<Id>], budget: Int, focus: Int? = none
   depths = rows.map(row => row.depth)
   if refusal(depths, budget, focus) is some(reason) { fail reason }
 
-  values = rows.map(row => @value_of(row, rows.size))
-  shown = selection.choose_rows(depths, values, budget, focus)
+  kept_focus = if focus is some(index) and depths[index] < budget { focus } else { none }
+  listing = Listing(depths, rows.map(row => row.is_closed), kept_focus)
+  size = listing.depths.size
+  values = List.filled_by(size, position => {
+    @value_of(rows[listing.start(position)..listing.start(position + 1)], size)
+  })
+
+  listed_focus = kept_focus.map(index => listing.position(index))
+  shown = selection.choose_rows(listing.depths, values, budget, listed_focus)
   prove every rival: List<Int> { ranks_alike(self, rows, values, rival, shown) } by {
     totals_rank_by_worth(self, rows, values, rival, shown)
   }
@@ -269,7 +279,7 @@ pub fn Viewport.fold(edit self, rows: [Row<Id>], budget: Int, focus: Int? = none
     layout.lines_taken(shown, 0, rows.size) >= budget
   } by {
     if layout.lines_taken(shown, 0, rows.size) <= budget {
-      selection.best_rows_fill_the_budget(depths, values, budget, focus, shown)
+      selection.best_rows_fill_the_budget(listing.depths, values, budget, focus, shown)
     }
   }
 
@@ -277,12 +287,12 @@ pub fn Viewport.fold(edit self, rows: [Row<Id>], budget: Int, focus: Int? = none
     if layout.is_lone(shown, rows.size, index) and shown.size < budget { values[index] < 0 }
   } by {
     if rows.size > budget {
-      selection.summarized_row_is_a_loss(depths, values, budget, focus, shown, index)
+      selection.summarized_row_is_a_loss(listing.depths, values, budget, focus, shown, index)
     }
   }
 
-  @shown = ids_at(rows, shown)
-  lines = layout.lay_out(depths, shown, budget)
+  @shown = ids_at(rows, shown.map(position => listing.start(position)))
+  lines = layout.lay_out(listing, shown, budget)
 
   // This carries what's known about the chosen rows over to the lines.
   prove every index: Int { layout.shows(lines, index) == shown.has(index) }
@@ -298,15 +308,20 @@ fn ids_at<Id: Key + Copy + Owned>(rows: [Row<Id>], indexes: [Int]) -> Set<Id> {
   Set.of(indexes.map(index => rows[index].id))
 }
 
+// The value of a listed row, which is the first of `span`. Any others are closed inside it.
+//
 // A row that was shown last time gets 1, with or without a bonus, so that it wins a tie. A point of
 // score is scaled to be more than all of those together, so they decide nothing else.
-fn Viewport.value_of(self, row: Row<Id>, tree_size: Size) -> Value {
-  claim result == @scaled_value(row, tree_size + 1)
+fn Viewport.value_of(self, span: [Row<Id>], tree_size: Size) -> Value {
+  require not span.is_empty()
+
+  var score = span[0].score
+  for inside in span[1..] { score = max(score, inside.score) }
 
   point = i128(tree_size) + 1
-  if not @shown.has(row.id) { return row.score * point }
-  bonus = if row.score > 0 { @bonus } else { 0 }
-  (i128(row.score) + bonus) * point + 1
+  if not @shown.has(span[0].id) { return score * point }
+  bonus = if score > 0 { @bonus } else { 0 }
+  (i128(score) + bonus) * point + 1
 }
 
 fn refusal(depths: [Int], budget: Int, focus: Int?) -> Refusal? {

@@ -58,6 +58,9 @@ fn line_text(line: Line, labels: [Text]) -> Text {
     :row(index, _) => labels[index]
     :summary(_, count, _) => "… {count} more"
     :crowded(index, _, above, below) => "{labels[index]}  (↑{above} ↓{below})"
+    :closed(index, _, inside, 0, 0) => "{labels[index]}  ({inside} inside)"
+    :closed(index, _, inside, above, below) =>
+      "{labels[index]}  ({inside} inside, ↑{above} ↓{below})"
   }
 }
 

@@ -198,6 +198,10 @@ fn expect_rules(frame: Frame, lines: [Line]) -> List<Bool> {
         expect above + below > 0
         is_shown.append(List.filled(above, false) + [true] + List.filled(below, false))
       }
+      :closed(_, _, inside, above, below) => {
+        expect inside > 0
+        is_shown.append(List.filled(above, false) + [true] + List.filled(inside + below, false))
+      }
     }
 
     if line.shown_row() is some(index) {
