@@ -67,3 +67,30 @@ test "the only hit of a search is shown in a sidebar that was full of idle rows"
     rows[hit].score = 0
   }
 }
+
+test "a million rows inside closed rows add nothing to the search, but are still checked" {
+  set_time_limit(120s)
+
+  var rows = List.filled_by(3000 * 334, id => {
+    Row { id, depth: min(id % 334, 1), is_closed: id % 334 == 0 }
+  })
+
+  var viewport = Viewport<Int>.new(bonus: 5)
+  lines = viewport.fold(rows, 2000)
+  expect lines[..1999] == List.filled_by(1999, root => Line.closed(root * 334, 0, 333, 0, 0))
+  expect lines[1999..] == [:summary(1999 * 334, 334_334, 0)]
+
+  rows[900_000].depth = 3
+  expect viewport.fold(rows, 2000) fails :misplaced_row(900_000)
+}
+
+test "a chain of closed rows is opened just as far as the focus" {
+  rows = List.filled_by(size, id => Row { id, depth: id, is_closed: true })
+  var viewport = Viewport<Int>.new(bonus: 1)
+  expect viewport.fold(rows, size / 2) == [:closed(0, 0, size - 1, 0, 0)]
+  expect viewport.fold(rows, size / 2, focus: size / 2) == [:closed(0, 0, size - 1, 0, 0)]
+
+  lines = viewport.fold(rows, size / 2 + 1, focus: size / 2)
+  expect lines[size / 2 - 1..]
+    == [:row(size / 2 - 1, size / 2 - 1), :closed(size / 2, size / 2, size / 2 - 1, 0, 0)]
+}

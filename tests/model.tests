@@ -36,12 +36,58 @@ fn required_rows(frame: Frame) -> List<Bool> {
   is_required.map(it => it and fits)
 }
 
+// The number of rows inside this one if it's closed, and otherwise 0.
+fn closed_count(rows: [Row<Int>], index: Int) -> Int {
+  if not rows[index].is_closed { return 0 }
+  later = rows[index + 1..]
+  later.find_where(row => row.depth <= rows[index].depth) else later.size
+}
+
+// Opens the rows that the focus is inside, if its path fits, and gives each row that's still closed
+// the highest of its own score and those inside it. The models below take a frame in this form.
+fn settled(frame: Frame) -> Frame {
+  var rows = frame.rows
+  for index, required in required_rows(frame) {
+    if required and frame.focus != index { rows[index].is_closed = false }
+    for inside in frame.rows[index + 1..][..closed_count(rows, index)] {
+      rows[index].score = max(rows[index].score, inside.score)
+    }
+  }
+
+  Frame { ..frame, rows }
+}
+
+// Marks the rows that aren't inside closed rows.
+fn reachable_rows(rows: [Row<Int>]) -> List<Bool> {
+  var is_reachable = List<Bool>()
+  for index in 0..rows.size {
+    is_reachable.push(match parent_of(rows, index) {
+      some(parent) => is_reachable[parent] and not rows[parent].is_closed
+      none => true
+    })
+  }
+
+  is_reachable
+}
+
+fn row_line(rows: [Row<Int>], index: Int, above: Size, below: Size) -> Line {
+  inside = closed_count(rows, index)
+  if inside > 0 {
+    return :closed(index, rows[index].depth, inside, above, below)
+  }
+
+  if above + below > 0 { return :crowded(index, rows[index].depth, above, below) }
+  :row(index, rows[index].depth)
+}
+
 // The lines for a set of rows, if every hidden run gets one.
 fn plain_lines(rows: [Row<Int>], is_shown: [Bool]) -> List<Line> {
-  var lines = List<Line>()
+  var lines = List<Line>(), closed_until = 0
   for index, row in rows {
+    if index < closed_until { continue }
     if is_shown[index] {
-      lines.push(:row(index, row.depth))
+      lines.push(row_line(rows, index, above: 0, below: 0))
+      closed_until = index + 1 + closed_count(rows, index)
     } else if lines.last() is some(:summary(first, count, depth)) {
       lines[lines.size - 1] = :summary(first, count + 1, min(depth, row.depth))
     } else {
@@ -63,18 +109,21 @@ fn fitted_lines(rows: [Row<Int>], is_shown: [Bool], budget: Int) -> List<Line> {
     carrier = min(at, last - 1)
     index = lines[carrier].shown_row() else panic("a summary is next to a row")
     lines[carrier] = if at < last {
-      :crowded(index, rows[index].depth, above: count, below: 0)
+      row_line(rows, index, above: count, below: 0)
     } else {
-      :crowded(index, rows[index].depth, above: lines[carrier].hidden_count(), below: count)
+      above = lines[carrier].hidden_count() - closed_count(rows, index)
+      row_line(rows, index, above, below: count)
     }
   }
 
   lines
 }
 
-fn has_ancestors(rows: [Row<Int>], is_shown: [Bool]) -> Bool {
+fn has_open_ancestors(rows: [Row<Int>], is_shown: [Bool]) -> Bool {
   for index, shown in is_shown {
-    if shown and parent_of(rows, index) is some(parent) and not is_shown[parent] { return false }
+    if shown and parent_of(rows, index) is some(parent) {
+      if not is_shown[parent] or rows[parent].is_closed { return false }
+    }
   }
 
   true
@@ -84,7 +133,8 @@ fn has_ancestors(rows: [Row<Int>], is_shown: [Bool]) -> Bool {
 // valuable.
 fn best_set(frame: Frame, history: History) -> List<Bool> {
   size = frame.rows.size
-  if size <= frame.budget { return List.filled(size, true) }
+  is_reachable = reachable_rows(frame.rows)
+  if is_reachable.count(it => it) <= frame.budget { return is_reachable }
 
   is_required = required_rows(frame)
   var best = List<Bool>(), best_rank = (Int.min_value(), (0, 0))
@@ -103,7 +153,7 @@ fn best_set(frame: Frame, history: History) -> List<Bool> {
 
     if has_required
         and is_shown.count(it => it) <= frame.budget
-        and has_ancestors(frame.rows, is_shown) {
+        and has_open_ancestors(frame.rows, is_shown) {
       rank = (min(frame.budget - plain_lines(frame.rows, is_shown).size, 0), merit)
       if rank >= best_rank {
         best = is_shown
@@ -123,13 +173,17 @@ data Ending { merit: Merit, next: Int }
 // next one shown.
 fn best_set_by_jumps(frame: Frame, history: History) -> List<Bool>? {
   size = frame.rows.size
-  if size <= frame.budget { return List.filled(size, true) }
+  is_reachable = reachable_rows(frame.rows)
+  if is_reachable.count(it => it) <= frame.budget { return is_reachable }
 
   is_required = required_rows(frame)
   parents = List.filled_by(size, index => parent_of(frame.rows, index) else -1)
   merits = frame.rows.map(row => with_row((0, 0), row, history))
 
-  // These are indexed by the position just past a shown row, and then by the lines that are left.
+  insides = List.filled_by(size, index => closed_count(frame.rows, index))
+
+  // These are indexed by the position just past a shown row and any rows closed inside it, and then
+  // by the lines that are left.
   var endings = List.filled(size + 1, List.filled<Ending?>(frame.budget + 1, none))
   for from in reverse 0..=size {
     furthest = from + (is_required[from..].find(true) else size - from)
@@ -141,7 +195,7 @@ fn best_set_by_jumps(frame: Frame, history: History) -> List<Bool>? {
       for left in cost..=frame.budget {
         var merit = (0, 0)
         if next < size {
-          rest = endings[next + 1][left - cost] else continue
+          rest = endings[next + 1 + insides[next]][left - cost] else continue
           merit = (merits[next].0 + rest.merit.0, merits[next].1 + rest.merit.1)
         }
 
@@ -158,6 +212,7 @@ fn best_set_by_jumps(frame: Frame, history: History) -> List<Bool>? {
     is_shown.grow_to(ending.next, false)
     if ending.next == size { return is_shown }
     is_shown.push(true)
+    is_shown.grow_by(insides[ending.next], false)
   }
 }
 
@@ -172,7 +227,7 @@ fn best_crowded_set(frame: Frame, history: History) -> List<Bool> {
       merit = with_row((0, 0), row, history)
       if is_shown[index] or merit < best_merit { continue }
       more = is_shown[..index] + [true] + is_shown[index + 1..]
-      if plain_lines(frame.rows, more).size <= height and has_ancestors(frame.rows, more) {
+      if plain_lines(frame.rows, more).size <= height and has_open_ancestors(frame.rows, more) {
         best = more
         best_merit = merit
       }
@@ -211,13 +266,14 @@ fn expect_rules(frame: Frame, lines: [Line]) -> List<Bool> {
 
   expect lines.size <= frame.budget
   expect is_shown.size == frame.rows.size
-  expect has_ancestors(frame.rows, is_shown)
+  expect has_open_ancestors(settled(frame).rows, is_shown)
   for index, required in required_rows(frame) { expect is_shown[index] or not required }
   is_shown
 }
 
-fn expect_best(frame: Frame, history: History, lines: [Line]) {
-  _ = expect_rules(frame, lines)
+fn expect_best(given: Frame, history: History, lines: [Line]) {
+  _ = expect_rules(given, lines)
+  frame = settled(given)
   best = best_set_by_jumps(frame, history) else best_crowded_set(frame, history)
   if frame.rows.size <= 10 { expect best == best_set(frame, history) }
   expect lines == fitted_lines(frame.rows, best, frame.budget)
@@ -246,6 +302,33 @@ test "every small tree gets the best fold, for every budget and focus" {
         frame = Frame { rows, budget, focus: if focus < size { focus } else { none } }
         var viewport = Viewport<Int>.new(bonus: 3)
         expect_best(frame, History { bonus: 3 }, viewport.fold(rows, budget, frame.focus))
+      }
+    }
+  }
+}
+
+test "every small tree gets the best fold, whichever rows are closed" {
+  set_time_limit(120s)
+
+  size = each(1..=5)
+  var rng = random.new(size)
+  for shape in all_shapes(size) {
+    for marks in 0..1 << size {
+      for budget in 1..=size {
+        for focus in 0..=size {
+          rows = List.filled_by(size, id => {
+            Row {
+              id,
+              depth: shape[id],
+              score: rng.between(-2, 6),
+              is_closed: ((marks >> id) & 1) == 1,
+            }
+          })
+
+          frame = Frame { rows, budget, focus: if focus < size { focus } else { none } }
+          var viewport = Viewport<Int>.new(bonus: 3)
+          expect_best(frame, History { bonus: 3 }, viewport.fold(rows, budget, frame.focus))
+        }
       }
     }
   }
@@ -319,6 +402,46 @@ fn any_frame(edit rng: random.Rng) -> Frame {
     crowded_frame(edit rng, 8)
   } else {
     random_frame(edit rng, 20, scores_from: -3)
+  }
+}
+
+// Closes some of the rows. A crowded frame has few rows with any inside, so this first adds some.
+fn with_closed_rows(edit rng: random.Rng, frame: Frame) -> Frame {
+  var rows = List<Row<Int>>(), focus: Int? = none
+  for index, row in frame.rows {
+    if frame.focus == index { focus = rows.size }
+    is_closed = rng.chance(0.3)
+    rows.push(Row { ..row, is_closed })
+    if is_closed and rng.chance(0.5) {
+      rows.push(Row { id: -1 - row.id, depth: row.depth + 1, score: rng.between(-3, 9) })
+    }
+  }
+
+  Frame { rows, budget: frame.budget, focus }
+}
+
+test "each frame gets the best fold as rows close and open, and holds still" (
+  seed: Int,
+  bonus: u8,
+) {
+  set_time_limit(120s)
+
+  var history = History { bonus: bonus % 4 }
+  var rng = random.new(seed), viewport = Viewport<Int>.new(history.bonus)
+  for size in [6, 7, 8, 8, 20, 20, 200] {
+    open = if rng.chance(0.3) {
+      crowded_frame(edit rng, min(size / 2, 30))
+    } else {
+      random_frame(edit rng, size, scores_from: -3)
+    }
+
+    for _ in 0..2 {
+      frame = with_closed_rows(edit rng, open)
+      lines = viewport.fold(frame.rows, frame.budget, frame.focus)
+      expect_best(frame, history, lines)
+      expect viewport.fold(frame.rows, frame.budget, frame.focus) == lines
+      history.ids = lines.filter_map(line => line.shown_row()).map(index => frame.rows[index].id)
+    }
   }
 }
 
