@@ -213,6 +213,13 @@ test "a bonus of 0 or more is taken as it's given" {
   expect Viewport<Text>.new(bonus).bonus == bonus
 }
 
+test "a line that counts rows that aren't there has no answer for its hits" {
+  line = each(Line.row(3, 0), Line.summary(1, 3, 0), Line.closed(Int.min_value(), 0, 1, 1, 0))
+  sim.allow_panics(1)
+  expect tasks.isolated(() => hidden_hits(line, three_roots(1, 1))) fails tasks.StopReport { .. }
+  expect runtime.last_stop()?.message == "the line wasn't folded from these rows"
+}
+
 test "an empty tree takes no lines" {
   var viewport = Viewport<Text>.new(bonus: 0)
   expect viewport.fold([], each(0, 1, 20)) == []

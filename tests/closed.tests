@@ -1,6 +1,6 @@
 // Closed rows, in a tree of ten.
 
-import outline { Line, Row, Viewport }
+import outline { Hits, Line, Row, Viewport, hidden_hits }
 
 const project: List<(Text, Int)> = [
   ("core", 0),
@@ -106,4 +106,31 @@ test "a misplaced row is refused inside a closed row too" {
   var viewport = Viewport<Text>.new(bonus: 5), rows = rows_with("core net")
   rows[8].depth = 3
   expect viewport.fold(rows, 20) fails :misplaced_row(8)
+}
+
+fn hits_anew(rows: [Row<Text>], budget: Int, focus: Str? = none) -> List<Hits> {
+  var viewport = Viewport<Text>.new(bonus: 5)
+  viewport.fold(rows, budget, focus.map(index_of)).map(line => hidden_hits(line, rows))
+}
+
+fn hits(count: Size, best: Str) -> Hits { Hits { count, best: index_of(best) } }
+
+const no_hits = Hits { count: 0, best: none }
+
+test "a line says how many of its hidden rows score, and which is the first of the highest" {
+  closed = "core util net"
+  expect hits_anew(rows_with(closed, [("a.c", 6), ("y.c", 6), ("docs", 10)]), 2)
+    == [hits(2, "a.c"), no_hits]
+  expect hits_anew(rows_with(closed, [("a.c", 6), ("y.c", 11), ("docs", 10)]), 2)
+    == [hits(2, "y.c"), hits(1, "docs")]
+}
+
+test "a line's hits are those above, inside and below its row, and never the row itself" {
+  rows = rows_with("util", [("b.c", 1), ("util", 9), ("x.c", 2), ("docs", 3)])
+  expect hits_anew(rows, 2, "util") == [no_hits, hits(3, "docs")]
+}
+
+test "rows that score 0 or less aren't hits" {
+  expect hits_anew(rows_with("core net", [("a.c", -1), ("core", 4)]), 1) == [hits(1, "core")]
+  expect hits_anew(rows_with("core net", [("a.c", -1), ("core", 4)]), 3)[0] == no_hits
 }

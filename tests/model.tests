@@ -2,7 +2,7 @@
 // that have too many sets. They're written from SPEC.md and NOTES.md, and share no code with the
 // package.
 
-import outline { Line, Row, Viewport }
+import outline { Line, Row, Viewport, hidden_hits }
 import random
 
 data Frame { rows: List<Row<Int>>, budget: Int, focus: Int? }
@@ -243,6 +243,7 @@ fn best_crowded_set(frame: Frame, history: History) -> List<Bool> {
 fn expect_rules(frame: Frame, lines: [Line]) -> List<Bool> {
   var is_shown = List<Bool>()
   for line in lines {
+    first_row = is_shown.size
     match line {
       :row(_, _) => is_shown.push(true)
       :summary(first, count, _) => {
@@ -262,6 +263,13 @@ fn expect_rules(frame: Frame, lines: [Line]) -> List<Bool> {
     if line.shown_row() is some(index) {
       expect is_shown.find_last_where(it => it) == index and line.depth() == frame.rows[index].depth
     }
+
+    hits = List
+      .filled_by(is_shown.size - first_row, offset => first_row + offset)
+      .filter(index => not is_shown[index] and frame.rows[index].score > 0)
+      .sorted_by(index => -frame.rows[index].score)
+    answer = hidden_hits(line, frame.rows)
+    expect answer.count == hits.size and answer.best == hits.first()
   }
 
   expect lines.size <= frame.budget
