@@ -1,6 +1,7 @@
-// A build of 2,045 steps, watched in 20 lines. It prints three of the frames.
+// A build of 2,045 steps, watched in 20 lines. It closes the packages that have finished, and
+// prints three of the frames.
 
-import outline { Line, Row, Viewport }
+import outline { Line, Row, Viewport, hidden_hits }
 
 const height = 20
 const packages: List<Text> = ["core", "net", "storage", "ui"]
@@ -14,7 +15,13 @@ table Status | score: Int | note: Str {
 }
 
 // The program's own tree.
-data Step { path: Text, name: Text, status: Status = :quiet, steps: List<Step> = [] }
+data Step {
+  path: Text,
+  name: Text,
+  status: Status = :quiet,
+  is_closed: Bool = false,
+  steps: List<Step> = [],
+}
 
 // Three workers go through the files, and one file is broken.
 fn status_at(tick: Int, file_number: Int) -> Status {
@@ -25,7 +32,8 @@ fn status_at(tick: Int, file_number: Int) -> Status {
 fn build_at(tick: Int) -> Step {
   var build = Step { path: "", name: "build" }
   for package_number, package_name in packages {
-    var package_step = Step { path: package_name, name: package_name }
+    has_finished = tick >= (package_number + 1) * modules_per_package * files_per_module
+    var package_step = Step { path: package_name, name: package_name, is_closed: has_finished }
     for m in 0..modules_per_package {
       var module_step = Step { path: "{package_name}/part{m}", name: "part{m}" }
       for f in 0..files_per_module {
@@ -48,17 +56,20 @@ fn build_at(tick: Int) -> Step {
 
 // Lists a step and then its descendants, with a label for each row.
 fn flatten(step: Step, depth: Int, edit rows: List<Row<Text>>, edit labels: List<Text>) {
-  rows.push(Row { id: step.path, depth, score: step.status.score })
+  rows.push(Row { id: step.path, depth, score: step.status.score, is_closed: step.is_closed })
   labels.push("{step.name}{step.status.note}")
   for inner in step.steps { flatten(inner, depth + 1, edit rows, edit labels) }
 }
 
-fn line_text(line: Line, labels: [Text]) -> Text {
+fn line_text(line: Line, rows: [Row<Text>], labels: [Text]) -> Text {
   match line {
     :row(index, _) => labels[index]
     :summary(_, count, _) => "… {count} more"
     :crowded(index, _, above, below) => "{labels[index]}  (↑{above} ↓{below})"
-    :closed(index, _, inside, 0, 0) => "{labels[index]}  ({inside} inside)"
+    :closed(index, _, inside, 0, 0) => {
+      // In a package that has finished, only a failure has a score.
+      "{labels[index]}  ({inside} inside, {hidden_hits(line, rows).count} failed)"
+    }
     :closed(index, _, inside, above, below) =>
       "{labels[index]}  ({inside} inside, ↑{above} ↓{below})"
   }
@@ -72,7 +83,7 @@ fn print_frame(edit viewport: Viewport<Text>, tick: Int, focused_path: Str?) {
   Console.print("-- after {tick} files")
   for line in viewport.fold(rows, height, focus) {
     marker = if focus is some(index) and line.shown_row() == index { "> " } else { "  " }
-    Console.print("{marker}{"  ".repeat(line.depth())}{line_text(line, labels)}")
+    Console.print("{marker}{"  ".repeat(line.depth())}{line_text(line, rows, labels)}")
   }
 }
 

@@ -11,19 +11,19 @@ test "the last frame has the failure, the running steps and the focus" {
   expect lines.last_items(1 + height).join("\n") == """
     -- after 722 files
       build
-        core
-          … 102 more
-          part2
-            … 30 more
-            file30.c  FAILED
-          … 376 more
+        core  (510 inside, 1 failed)
         net
-          … 204 more
+          part0
+            file0.c
+            file1.c
+            file2.c
+          … 200 more
           part4
             … 22 more
             file22.c  compiling
             file23.c  compiling
-        … 792 more
+            file24.c  compiling
+        … 791 more
         ui
           … 153 more
           part3
