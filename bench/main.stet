@@ -13,8 +13,21 @@ fn random_rows(size: Size) -> List<Row<Int>> {
   rows
 }
 
-fn time_fold(size: Size, budget: Int, frames: Int) {
-  rows = random_rows(size)
+// Every root is closed, and has this many rows directly under it.
+fn closed_roots(roots: Size, inside: Size) -> List<Row<Int>> {
+  List.filled_by(roots * (inside + 1), id => {
+    is_root = id % (inside + 1) == 0
+    Row { id, depth: Int(not is_root), score: id % 1000, is_closed: is_root }
+  })
+}
+
+// Each row is closed, and is inside the one above it.
+fn closed_chain(size: Size) -> List<Row<Int>> {
+  List.filled_by(size, id => Row { id, depth: id, is_closed: true })
+}
+
+fn time_fold(rows: [Row<Int>], budget: Int, frames: Int) {
+  size = rows.size
   var viewport = Viewport<Int>.new(bonus: 50), line_count = 0
   start = Clock.monotonic()
   for frame in 0..frames {
@@ -26,8 +39,13 @@ fn time_fold(size: Size, budget: Int, frames: Int) {
 }
 
 fn main() {
-  time_fold(5_000, 20, frames: 1000)
-  time_fold(100_000, 50, frames: 20)
-  time_fold(1_000_000, 50, frames: 3)
-  time_fold(100_000, 2_000, frames: 1)
+  time_fold(random_rows(5_000), 20, frames: 1000)
+  time_fold(random_rows(100_000), 50, frames: 20)
+  time_fold(random_rows(1_000_000), 50, frames: 3)
+  time_fold(random_rows(100_000), 2_000, frames: 1)
+
+  Console.print("With closed rows:")
+  time_fold(closed_roots(3_000, inside: 333), 2_000, frames: 3)
+  time_fold(closed_chain(1_000_000), 2_000, frames: 3)
+  time_fold(closed_chain(1_000_000), 600_000, frames: 3)
 }
