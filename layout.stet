@@ -216,6 +216,7 @@ pub fn lay_out(listing: Listing, shown: [Int], budget: Int) -> List<Line> {
   var spare = budget - shown.size - Int(tail_has_line)
 
   var lines = List<Line>(), next = 0
+  lines.reserve(shown.size)
   for done, row in shown {
     spec covered = if done > 0 and done == shown.size and not tail_has_line {
       depths.size

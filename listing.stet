@@ -13,10 +13,11 @@ pub type Listing {
   starts: List<Int>?,
 }
 
-// Lists a tree, given which rows are marked as closed. Those that the focus is inside are open.
-pub fn Listing.new(take depths: List<Int>, marks: [Bool], focus: Int?) -> Listing {
-  if not marks.has(true) { return Listing { depths, starts: none } }
+// Lists a tree in which no row is marked as closed.
+pub fn Listing.whole(take depths: List<Int>) -> Listing { Listing { depths, starts: none } }
 
+// Lists a tree, given which rows are marked as closed. Those that the focus is inside are open.
+pub fn Listing.new(depths: [Int], marks: [Bool], focus: Int?) -> Listing {
   // Finding the path first means that only the outermost closed rows are searched for their ends.
   path = if focus is some(row) { tree.path_to(depths, row) } else { [] }
   var listed_depths = List<Int>(), starts = List<Int>(), index = 0

@@ -251,16 +251,17 @@ pub fn Viewport.fold(edit self, rows: [Row<Id>], budget: Int, focus: Int? = none
     }
   }
 
-  depths = rows.map(row => row.depth)
+  (depths, has_marks) = shape_of(rows)
   if refusal(depths, budget, focus) is some(reason) { fail reason }
 
   kept_focus = if focus is some(index) and depths[index] < budget { focus } else { none }
-  listing = Listing(depths, rows.map(row => row.is_closed), kept_focus)
-  size = listing.depths.size
-  values = List.filled_by(size, position => {
-    @value_of(rows[listing.start(position)..listing.start(position + 1)], size)
-  })
+  listing = if has_marks {
+    Listing(depths, rows.map(row => row.is_closed), kept_focus)
+  } else {
+    Listing.whole(depths)
+  }
 
+  values = @values_of(rows, listing)
   listed_focus = kept_focus.map(index => listing.position(index))
   shown = selection.choose_rows(listing.depths, values, budget, listed_focus)
   prove every rival: List<Int> { ranks_alike(self, rows, values, rival, shown) } by {
@@ -291,7 +292,7 @@ pub fn Viewport.fold(edit self, rows: [Row<Id>], budget: Int, focus: Int? = none
     }
   }
 
-  @shown = ids_at(rows, shown.map(position => listing.start(position)))
+  @shown = ids_at(rows, listing, shown)
   lines = layout.lay_out(listing, shown, budget)
 
   // This carries what's known about the chosen rows over to the lines.
@@ -341,27 +342,52 @@ spec fn is_hit<Id: Key + Copy + Owned>(line: Line, rows: [Row<Id>], index: Int) 
     and rows[index].score > 0
 }
 
-fn ids_at<Id: Key + Copy + Owned>(rows: [Row<Id>], indexes: [Int]) -> Set<Id> {
+fn ids_at<Id: Key + Copy + Owned>(rows: [Row<Id>], listing: Listing, indexes: [Int]) -> Set<Id> {
   proved require tree.are_rows_in_order(indexes, rows.size)
   claim every id: Id {
     result.has(id) == any index, row in rows { row.id == id and indexes.has(index) }
   }
 
-  Set.of(indexes.map(index => rows[index].id))
+  Set.of(indexes.map(position => rows[listing.start(position)].id))
 }
 
-// The value of a listed row, which is the first of `span`. Any others are closed inside it.
-//
+// Returns the rows' depths, and whether any row is marked as closed, in one pass.
+fn shape_of<Id: Key + Copy + Owned>(rows: [Row<Id>]) -> (List<Int>, Bool) {
+  var has_marks = false
+  depths = rows.map(row => {
+    has_marks = has_marks or row.is_closed
+    row.depth
+  })
+
+  (depths, has_marks)
+}
+
+// The value of each listed row.
+fn Viewport.values_of(self, rows: [Row<Id>], listing: Listing) -> List<Value> {
+  size = listing.depths.size
+
+  // This only saves time.
+  if size == rows.size { return rows.map(row => @value_of(row.id, row.score, size)) }
+
+  List.filled_by(size, position => {
+    index = listing.start(position)
+    @value_of(rows[index].id, highest_score(rows[index..listing.start(position + 1)]), size)
+  })
+}
+
+fn highest_score<Id: Key + Copy + Owned>(rows: [Row<Id>]) -> Int {
+  require not rows.is_empty()
+
+  var highest = rows[0].score
+  for row in rows { highest = max(highest, row.score) }
+  highest
+}
+
 // A row that was shown last time gets 1, with or without a bonus, so that it wins a tie. A point of
 // score is scaled to be more than all of those together, so they decide nothing else.
-fn Viewport.value_of(self, span: [Row<Id>], tree_size: Size) -> Value {
-  require not span.is_empty()
-
-  var score = span[0].score
-  for inside in span[1..] { score = max(score, inside.score) }
-
+fn Viewport.value_of(self, id: Id, score: Int, tree_size: Size) -> Value {
   point = i128(tree_size) + 1
-  if not @shown.has(span[0].id) { return score * point }
+  if not @shown.has(id) { return score * point }
   bonus = if score > 0 { @bonus } else { 0 }
   (i128(score) + bonus) * point + 1
 }
