@@ -1,6 +1,6 @@
 // Turns a choice of rows into lines, with a summary for each run of hidden rows.
 
-import ./listing { Listing }
+import ./listing { Closing, Listing, spans_are_as_shallow, starts_are_listed, starts_rise }
 import ./tree
 
 // One line of the display. An index is a position in the tree's rows, and a depth is the number of
@@ -62,6 +62,11 @@ pub spec fn Line.end(self) -> Int {
   }
 }
 
+// The number of rows that this line says are closed inside its row.
+pub spec fn Line.inside(self) -> Int {
+  if self is :closed(_, _, inside, _, _) { inside } else { 0 }
+}
+
 // Returns the line's start and end, or none if it reaches outside a tree of this size.
 pub fn span(line: Line, tree_size: Size) -> (Int, Int)? {
   claim (result is not none) == (0 <= line.start() and line.end() <= tree_size)
@@ -100,22 +105,40 @@ pub spec fn is_indented(line: Line, depths: [Int]) -> Bool {
     and if line.shown_row() is some(row) {
       line.depth() == depths[row]
     } else {
-      depths[line.start()..line.end()].min() == line.depth()
+      (every row in line.start()..line.end() { depths[row] >= line.depth() })
+        and any row in line.start()..line.end() { depths[row] == line.depth() }
+    }
+}
+
+// Whether the line is indented rightly, and any row that it shows isn't inside a closed row, and is
+// said to be closed just if it has rows closed inside it, with their number.
+pub spec fn is_true_to(line: Line, closing: Closing) -> Bool {
+  is_indented(line, closing.depths)
+    and if line.shown_row() is some(row) {
+      closing.is_listed(row)
+        and line.inside() == closing.inside(row)
+        and (line is :closed(_, _, _, _, _)) == (closing.inside(row) > 0)
     }
 }
 
 // The indexes of the rows that are shown, from top to bottom.
 pub spec fn shown_rows(lines: [Line]) -> [Int] { lines.filter_map(line => line.shown_row()) }
 
-// Whether no hidden run is split between two lines: wherever they meet, one side is a shown row.
+// Whether no hidden run is split between two lines: wherever they meet, one side is a shown row,
+// or the rows closed inside one.
 pub spec fn keeps_runs_whole(lines: [Line]) -> Bool {
   every i in 1..lines.size {
-    lines[i - 1].shown_row() == lines[i - 1].end() - 1 or lines[i].shown_row() == lines[i].start()
+    lines[i - 1].shown_row() == lines[i - 1].end() - 1 - lines[i - 1].inside()
+      or lines[i].shown_row() == lines[i].start()
   }
 }
 
 pub spec fn is_crowded(lines: [Line]) -> Bool {
-  any line in lines { line is :crowded(_, _, _, _) }
+  any line in lines { line.is_crowded() }
+}
+
+pub spec fn Line.is_crowded(self) -> Bool {
+  self is :crowded(_, _, _, _) or (self is :closed(_, _, _, above, below) and above + below > 0)
 }
 
 // Whether the row above this one is hidden, so that hiding this one too would take no line.
@@ -187,25 +210,25 @@ pub fn lines_needed(shown: [Int], tree_size: Int) -> Int {
 // Gives a line to each row in `shown`, and what's left of the budget to summaries. `shown` has
 // positions in the listing, in ascending order, and the lines have indexes in the whole tree.
 pub fn lay_out(listing: Listing, shown: [Int], budget: Int) -> List<Line> {
-  spec depths = listing.depths
+  spec closing = listing.closing
+  spec size = listing.depths.size
 
-  proved require tree.are_rows_in_order(shown, depths.size)
-  proved require shown.size <= budget and (budget > 0 or depths.is_empty())
+  proved require tree.are_rows_in_order(shown, size)
+  proved require shown.size <= budget and (budget > 0 or size == 0)
   claim result.size <= budget
-  claim covers(result, depths.size) and total_rows(result) == depths.size
-  claim every row in shown { shows(result, row) }
+  claim covers(result, closing.depths.size) and total_rows(result) == closing.depths.size
+  claim every line in result { is_true_to(line, closing) }
+  claim shown_rows(result) == shown.map(row => closing.start(row)) and keeps_runs_whole(result)
   claim every line in result {
-    if line.shown_row() is some(row) { shown.has(row) }
+    if line is :summary(first, count, _) and count <= 1 + closing.inside(first) {
+      closing.is_listed(first)
+        and is_lone(shown, size, closing.position(first))
+        and shown.size < budget
+    }
   }
 
-  claim every line in result { is_indented(line, depths) }
-  claim shown_rows(result) == shown and keeps_runs_whole(result)
-  claim every line in result {
-    if line is :summary(first, 1, _) { is_lone(shown, depths.size, first) and shown.size < budget }
-  }
-
-  claim result.size == min(lines_taken(shown, 0, depths.size), budget)
-  claim is_crowded(result) == (lines_taken(shown, 0, depths.size) > budget)
+  claim result.size == min(lines_taken(shown, 0, size), budget)
+  claim is_crowded(result) == (lines_taken(shown, 0, size) > budget)
 
   tail_start = if shown.last() is some(last) { last + 1 } else { 0 }
   tail_count = listing.count(tail_start, listing.depths.size)
@@ -215,31 +238,30 @@ pub fn lay_out(listing: Listing, shown: [Int], budget: Int) -> List<Line> {
   tail_has_line = tail_count > 0 and shown.size < budget
   var spare = budget - shown.size - Int(tail_has_line)
 
+  proof starts_are_listed(closing, size)
+
   var lines = List<Line>(), next = 0
   lines.reserve(shown.size)
   for done, row in shown {
-    spec covered = if done > 0 and done == shown.size and not tail_has_line {
-      depths.size
-    } else {
-      next
-    }
+    spec covered = if done > 0 and done == shown.size and not tail_has_line { size } else { next }
 
     invariant next == if done == 0 { 0 } else { shown[done - 1] + 1 }
     invariant spare >= 0 and lines.size + spare + Int(tail_has_line) == budget - (shown.size - done)
-    invariant covers(lines, covered) and total_rows(lines) == covered
-    invariant every i in 0..done { shows(lines, shown[i]) }
-    invariant shown_rows(lines) == shown[..done] and keeps_runs_whole(lines)
+    invariant covers(lines, closing.start(covered)) and total_rows(lines) == closing.start(covered)
+    invariant every line in lines { is_true_to(line, closing) }
+    invariant shown_rows(lines) == shown[..done].map(each => closing.start(each))
+    invariant keeps_runs_whole(lines)
     invariant if done == 0 {
       lines.is_empty()
     } else {
-      lines[lines.size - 1].shown_row() == next - 1
+      lines[lines.size - 1].shown_row() == closing.start(next) - 1 - lines[lines.size - 1].inside()
     }
 
     invariant lines.size == lines_taken(shown, 0, next)
       or (lines.size < lines_taken(shown, 0, next) and spare == 0)
     invariant is_crowded(lines) == (lines.size < lines_taken(shown, 0, next) or covered > next)
 
-    proof lines_to_next_row(shown, depths.size, done, next)
+    proof lines_to_next_row(shown, size, done, next)
 
     if row > next and spare > 0 {
       lines.push(summarize(listing, next, row))
@@ -252,7 +274,7 @@ pub fn lay_out(listing: Listing, shown: [Int], budget: Int) -> List<Line> {
     next = row + 1
   }
 
-  proof lines_to_next_row(shown, depths.size, shown.size, next)
+  proof lines_to_next_row(shown, size, shown.size, next)
   if tail_has_line {
     lines.push(summarize(listing, tail_start, listing.depths.size))
   }
@@ -261,6 +283,19 @@ pub fn lay_out(listing: Listing, shown: [Int], budget: Int) -> List<Line> {
 }
 
 fn row_line(listing: Listing, position: Int, above: Size, below: Size) -> Line {
+  spec closing = listing.closing
+
+  proved require 0 <= position < listing.depths.size
+  proved require above <= closing.start(position)
+    and closing.start(position + 1) + below <= closing.depths.size
+  claim result.shown_row() == closing.start(position) and is_true_to(result, closing)
+  claim result.start() == closing.start(position) - above
+    and result.end() == closing.start(position + 1) + below
+  claim result.inside() == closing.start(position + 1) - closing.start(position) - 1
+  claim result.is_crowded() == (above + below > 0)
+
+  proof starts_are_listed(closing, position)
+
   index = listing.start(position)
   depth = listing.depths[position]
   inside = listing.count(position, position + 1) - 1
@@ -269,8 +304,18 @@ fn row_line(listing: Listing, position: Int, above: Size, below: Size) -> Line {
 }
 
 fn summarize(listing: Listing, first: Int, end: Int) -> Line {
+  spec closing = listing.closing
+
   require 0 <= first < end <= listing.depths.size
+  claim result is :summary(_, _, _) and is_true_to(result, closing)
+  claim result.start() == closing.start(first) and result.end() == closing.start(end)
+  claim closing.is_listed(result.start()) and closing.position(result.start()) == first
+  claim if result.hidden_count() <= 1 + closing.inside(result.start()) { end == first + 1 }
 
   depth = listing.depths[first..end].min() else panic("a hidden run has at least one row")
+
+  proof starts_are_listed(closing, first)
+  proof starts_rise(closing, first + 1, end)
+  proof spans_are_as_shallow(closing, listing.depths, first, end, depth)
   :summary(listing.start(first), listing.count(first, end), depth)
 }
