@@ -40,6 +40,10 @@ pub spec fn Closing.position(self, index: Int) -> Int {
   range_list(0, index).count(above => @is_listed(above))
 }
 
+pub spec fn Closing.position_of(self, focus: Int?) -> Int? {
+  if focus is some(index) { @position(index) } else { none }
+}
+
 // The number of listed rows.
 pub spec fn Closing.size(self) -> Int { @position(@depths.size) }
 

@@ -9,10 +9,13 @@ pub module
 must only panic explicitly
 must terminate
 
-part proofs/outline
+part proofs/outline, proofs/closed
 
 import ./layout
-import ./listing { Listing }
+import ./listing {
+  Closing, Listing, ancestors_are_the_same, closing_of, listed_row_is_a_start,
+  listed_rows_are_a_tree, starts_are_listed, starts_rise,
+}
 import ./search { Value }
 import ./selection
 import ./tree
@@ -65,6 +68,79 @@ pub fn Viewport.new(bonus: Int) -> Viewport<Id> {
   Viewport { bonus, shown: Set() }
 }
 
+// The focus, if there's a line for it and for each of its ancestors.
+internal spec fn fitting_focus<Id: Key + Copy + Owned>(
+  rows: [Row<Id>],
+  budget: Int,
+  focus: Int?,
+) -> Int? {
+  if focus is some(index) and 0 <= index < rows.size and rows[index].depth < budget {
+    focus
+  } else {
+    none
+  }
+}
+
+// Which rows are closed in a fold.
+internal spec fn closing_for<Id: Key + Copy + Owned>(
+  rows: [Row<Id>],
+  budget: Int,
+  focus: Int?,
+) -> Closing {
+  closing_of(
+    rows.map(row => row.depth),
+    rows.map(row => row.is_closed),
+    fitting_focus(rows, budget, focus),
+  )
+}
+
+// The highest score of the rows from `first` to `last`.
+spec fn top_score<Id: Key + Copy + Owned>(rows: [Row<Id>], first: Int, last: Int) -> Int {
+  require 0 <= first <= last < rows.size
+  claim every index in first..=last { rows[index].score <= result }
+  claim any index in first..=last { rows[index].score == result }
+  decreases last
+
+  if first == last {
+    rows[last].score
+  } else {
+    max(top_score(rows, first, last - 1), rows[last].score)
+  }
+}
+
+// The row as it counts in a fold. If it's closed, it has the highest of its own score and all of
+// the scores inside it.
+spec fn scored_row<Id: Key + Copy + Owned>(
+  rows: [Row<Id>],
+  closing: Closing,
+  index: Int,
+) -> Row<Id> {
+  require 0 <= index < rows.size and closing.depths.size == rows.size
+
+  Row { ..rows[index], score: top_score(rows, index, index + closing.inside(index)) }
+}
+
+// The rows that aren't inside closed rows, as they count in a fold.
+internal spec fn listed_rows<Id: Key + Copy + Owned>(
+  rows: [Row<Id>],
+  closing: Closing,
+) -> [Row<Id>] {
+  opaque
+
+  require closing.depths.size == rows.size
+
+  range_list(0, rows.size)
+    .filter(index => closing.is_listed(index))
+    .map(index => scored_row(rows, closing, index))
+}
+
+// The positions among the listed rows of those that the lines show.
+internal spec fn chosen_in(lines: [Line], closing: Closing) -> [Int] {
+  opaque
+
+  layout.shown_rows(lines).map(index => closing.position(index))
+}
+
 // The total score of the rows at these indexes.
 spec fn total_score<Id: Key + Copy + Owned>(rows: [Row<Id>], chosen: [Int]) -> Int {
   range_list(0, rows.size).sum(index => if chosen.has(index) { rows[index].score } else { 0 })
@@ -103,6 +179,13 @@ pub fn Viewport.fold(edit self, rows: [Row<Id>], budget: Int, focus: Int? = none
   spec tree_depths = rows.map(row => row.depth)
   spec before = old self
 
+  // The rules for choosing rows are about those that aren't inside closed rows. A choice is a list
+  // of positions among them.
+  spec closing = closing_for(rows, budget, focus)
+  spec listed = listed_rows(rows, closing)
+  spec listed_depths = listed.map(row => row.depth)
+  spec listed_focus = closing.position_of(fitting_focus(rows, budget, focus))
+
   // Only bad input is refused.
   claim succeeds
     == (tree.is_tree(tree_depths)
@@ -136,6 +219,21 @@ pub fn Viewport.fold(edit self, rows: [Row<Id>], budget: Int, focus: Int? = none
     layout.shows(result, index)
   }
 
+  // No row is shown from inside a closed row, unless the focus is inside it too, and its path fits.
+  claim if succeeds {
+    every line in result {
+      if line.shown_row() is some(row) {
+        every above in 0..row {
+          if rows[above].is_closed and tree.is_ancestor(tree_depths, above, row) {
+            focus is some(index)
+              and tree.is_ancestor(tree_depths, above, index)
+              and rows[index].depth < budget
+          }
+        }
+      }
+    }
+  }
+
   claim if succeeds { layout.total_rows(result) == rows.size }
 
   // The total isn't right by accident: no row is left out, repeated, out of order or out of place.
@@ -144,103 +242,117 @@ pub fn Viewport.fold(edit self, rows: [Row<Id>], budget: Int, focus: Int? = none
     every line in result { layout.is_indented(line, tree_depths) }
   }
 
+  // A line says that its row is closed just if rows are closed inside it, and says how many.
+  claim if succeeds {
+    every line in result { layout.is_true_to(line, closing) }
+  }
+
   // Each hidden run is counted in one place. That's a summary of its own, unless the rows that are
   // shown leave too few lines, and then every line is used.
   claim if succeeds { layout.keeps_runs_whole(result) }
   claim if succeeds {
-    needed = layout.lines_taken(layout.shown_rows(result), 0, rows.size)
+    needed = layout.lines_taken(chosen_in(result, closing), 0, listed.size)
     result.size == min(needed, budget) and layout.is_crowded(result) == (needed > budget)
   }
 
   // The claims below compare the result with every allowed choice, and it's one of them itself.
   claim if succeeds {
-    chosen = layout.shown_rows(result)
-    crowding = layout.crowding(chosen, rows.size, budget)
-    selection.is_allowed(chosen, tree_depths, budget, focus, crowding)
+    chosen = chosen_in(result, closing)
+    crowding = layout.crowding(chosen, listed.size, budget)
+    selection.is_allowed(chosen, listed_depths, budget, listed_focus, crowding)
   }
 
   // Lines are only crowded if every choice would leave at least as many summaries without a line.
   claim if succeeds and layout.is_crowded(result) {
-    crowding = layout.crowding(layout.shown_rows(result), rows.size, budget)
+    crowding = layout.crowding(chosen_in(result, closing), listed.size, budget)
     every rival: List<Int> {
-      not selection.is_allowed(rival, tree_depths, budget, focus, crowding - 1)
+      not selection.is_allowed(rival, listed_depths, budget, listed_focus, crowding - 1)
     }
   }
 
   // No other choice is worth more, and one that keeps more of the last fold's rows is worth less.
-  claim if succeeds and rows.size > budget {
-    chosen = layout.shown_rows(result)
-    crowding = layout.crowding(chosen, rows.size, budget)
+  claim if succeeds and listed.size > budget {
+    chosen = chosen_in(result, closing)
+    crowding = layout.crowding(chosen, listed.size, budget)
     every rival: List<Int> {
-      if selection.is_allowed(rival, tree_depths, budget, focus, crowding) {
-        before.worth(rows, rival) <= before.worth(rows, chosen)
-          and if before.kept(rows, rival) > before.kept(rows, chosen) {
-            before.worth(rows, rival) < before.worth(rows, chosen)
+      if selection.is_allowed(rival, listed_depths, budget, listed_focus, crowding) {
+        before.worth(listed, rival) <= before.worth(listed, chosen)
+          and if before.kept(listed, rival) > before.kept(listed, chosen) {
+            before.worth(listed, rival) < before.worth(listed, chosen)
           }
       }
     }
   }
 
   // If that's a tie too, the earlier rows win.
-  claim if succeeds and rows.size > budget {
-    chosen = layout.shown_rows(result)
-    crowding = layout.crowding(chosen, rows.size, budget)
+  claim if succeeds and listed.size > budget {
+    chosen = chosen_in(result, closing)
+    crowding = layout.crowding(chosen, listed.size, budget)
     every rival: List<Int> {
-      if selection.is_allowed(rival, tree_depths, budget, focus, crowding)
-          and before.worth(rows, rival) == before.worth(rows, chosen)
-          and before.kept(rows, rival) == before.kept(rows, chosen) {
-        selection.is_earliest(chosen, rival, rows.size)
+      if selection.is_allowed(rival, listed_depths, budget, listed_focus, crowding)
+          and before.worth(listed, rival) == before.worth(listed, chosen)
+          and before.kept(listed, rival) == before.kept(listed, chosen) {
+        selection.is_earliest(chosen, rival, listed.size)
       }
     }
   }
 
   // No flicker: if just the same rows could be shown again, none of them goes unless the scores
   // rise, by more than the bonus for each one that goes and still scores above 0.
-  claim if succeeds and rows.size > budget {
-    chosen = layout.shown_rows(result)
-    crowding = layout.crowding(chosen, rows.size, budget)
+  claim if succeeds and listed.size > budget {
+    chosen = chosen_in(result, closing)
+    crowding = layout.crowding(chosen, listed.size, budget)
     every same: List<Int> {
-      dropped = before.bonuses(rows, same) - before.bonuses(rows, chosen)
-      if before.showed(rows, same)
-          and selection.is_allowed(same, tree_depths, budget, focus, crowding) {
-        (every index in 0..rows.size {
+      dropped = before.bonuses(listed, same) - before.bonuses(listed, chosen)
+      if before.showed(listed, same)
+          and selection.is_allowed(same, listed_depths, budget, listed_focus, crowding) {
+        (every index in 0..listed.size {
           if same.has(index) { chosen.has(index) }
-        }) or total_score(rows, chosen) > total_score(rows, same) + before.bonus * dropped
+        }) or total_score(listed, chosen) > total_score(listed, same) + before.bonus * dropped
       }
     }
   }
 
   // Idle rows keep nothing out: if none of the last fold's rows scores above 0, no choice has
   // higher scores, whatever the bonus.
-  claim if succeeds and rows.size > budget and before.is_idle(rows) {
-    chosen = layout.shown_rows(result)
-    crowding = layout.crowding(chosen, rows.size, budget)
+  claim if succeeds and listed.size > budget and before.is_idle(listed) {
+    chosen = chosen_in(result, closing)
+    crowding = layout.crowding(chosen, listed.size, budget)
     every rival: List<Int> {
-      if selection.is_allowed(rival, tree_depths, budget, focus, crowding) {
-        total_score(rows, rival) <= total_score(rows, chosen)
+      if selection.is_allowed(rival, listed_depths, budget, listed_focus, crowding) {
+        total_score(listed, rival) <= total_score(listed, chosen)
       }
     }
   }
 
-  // No line is spent on hiding a single row, unless its score is negative.
+  // No line is spent on hiding a single row, or a single closed one, unless its score is negative.
   claim if succeeds {
     every line in result {
-      if line is :summary(first, 1, _) { rows[first].score < 0 }
+      if line is :summary(first, count, _) and count <= 1 + closing.inside(first) {
+        scored_row(rows, closing, first).score < 0
+      }
     }
   }
 
-  // No line is left blank while a row is hidden, unless a score is negative.
-  claim if succeeds and rows.all(row => row.score >= 0) { result.size == min(rows.size, budget) }
+  // No line is left blank while a listed row is hidden, unless a score is negative.
+  claim if succeeds and listed.all(row => row.score >= 0) {
+    result.size == min(listed.size, budget)
+  }
 
-  // A tree that fits is shown whole.
-  claim if succeeds and rows.size <= budget {
-    every index in 0..rows.size { layout.shows(result, index) }
+  // If the rows that aren't inside closed rows fit, they're all shown.
+  claim if succeeds and listed.size <= budget {
+    every index in 0..rows.size { layout.shows(result, index) == closing.is_listed(index) }
+  }
+
+  claim if succeeds and listed.size <= budget {
+    every position in 0..listed.size { chosen_in(result, closing).has(position) }
   }
 
   // The lines depend on the past only through which rows are chosen.
   claim if succeeds {
-    chosen = layout.shown_rows(result)
-    tree.are_rows_in_order(chosen, rows.size)
+    chosen = chosen_in(result, closing)
+    tree.are_rows_in_order(chosen, listed.size)
+      and result == layout.lay_out(listing_of(rows, budget, focus), chosen, budget)
   }
 
   // The viewport remembers just the rows that it showed, and keeps its bonus.
@@ -251,44 +363,46 @@ pub fn Viewport.fold(edit self, rows: [Row<Id>], budget: Int, focus: Int? = none
     }
   }
 
-  (depths, has_marks) = shape_of(rows)
-  if refusal(depths, budget, focus) is some(reason) { fail reason }
-
-  kept_focus = if focus is some(index) and depths[index] < budget { focus } else { none }
-  listing = if has_marks {
-    Listing(depths, rows.map(row => row.is_closed), kept_focus)
-  } else {
-    Listing.whole(depths)
-  }
+  listing = listing_of(rows, budget, focus)
+  proof listing_has_listed_rows(rows, closing, listing.depths)
+  proof listed_rows_are_a_tree(closing, listing.depths)
 
   values = @values_of(rows, listing)
-  listed_focus = kept_focus.map(index => listing.position(index))
-  shown = selection.choose_rows(listing.depths, values, budget, listed_focus)
-  prove every rival: List<Int> { ranks_alike(self, rows, values, rival, shown) } by {
-    totals_rank_by_worth(self, rows, values, rival, shown)
+  focus_position = if focus is some(index) and rows[index].depth < budget {
+    some(listing.position(index))
+  } else {
+    none
+  }
+
+  shown = selection.choose_rows(listing.depths, values, budget, focus_position)
+  prove listing.depths == listed_depths and focus_position == listed_focus
+  prove every rival: List<Int> { ranks_alike(self, listed, values, rival, shown) } by {
+    totals_rank_by_worth(self, listed, values, rival, shown)
   }
 
   prove every same: List<Int> {
-    if @showed(rows, same) and @kept(rows, same) <= @kept(rows, shown) {
-      every index in 0..rows.size {
+    if @showed(listed, same) and @kept(listed, same) <= @kept(listed, shown) {
+      every index in 0..listed.size {
         if same.has(index) { shown.has(index) }
       }
     }
   }
 
-  prove if rows.size > budget and rows.all(row => row.score >= 0) {
-    layout.lines_taken(shown, 0, rows.size) >= budget
+  prove if listed.size > budget and listed.all(row => row.score >= 0) {
+    layout.lines_taken(shown, 0, listed.size) >= budget
   } by {
-    if layout.lines_taken(shown, 0, rows.size) <= budget {
-      selection.best_rows_fill_the_budget(listing.depths, values, budget, focus, shown)
+    if layout.lines_taken(shown, 0, listed.size) <= budget {
+      selection.best_rows_fill_the_budget(listing.depths, values, budget, focus_position, shown)
     }
   }
 
-  prove every index in 0..rows.size {
-    if layout.is_lone(shown, rows.size, index) and shown.size < budget { values[index] < 0 }
+  prove every index in 0..listed.size {
+    if layout.is_lone(shown, listed.size, index) and shown.size < budget { listed[index].score < 0 }
   } by {
-    if rows.size > budget {
-      selection.summarized_row_is_a_loss(listing.depths, values, budget, focus, shown, index)
+    if listed.size > budget {
+      selection.summarized_row_is_a_loss(
+        listing.depths, values, budget, focus_position, shown, index,
+      )
     }
   }
 
@@ -296,7 +410,7 @@ pub fn Viewport.fold(edit self, rows: [Row<Id>], budget: Int, focus: Int? = none
   lines = layout.lay_out(listing, shown, budget)
 
   // This carries what's known about the chosen rows over to the lines.
-  prove every index: Int { layout.shows(lines, index) == shown.has(index) }
+  proof lines_show_the_choice(closing, listing.depths, shown, lines)
   lines
 }
 
@@ -323,6 +437,19 @@ pub fn hidden_hits<Id: Key + Copy + Owned>(line: Line, rows: [Row<Id>]) -> Hits 
   (first, end) = layout.span(line, rows.size) else panic("the line wasn't folded from these rows")
   var count = 0, best: Int? = none, best_score = 0
   for index in first..end {
+    invariant if best is some(row) {
+      is_hit(line, rows, row) and row < index and best_score == rows[row].score
+    } else {
+      best_score == 0
+    }
+
+    invariant every row in first..index {
+      if is_hit(line, rows, row) {
+        best is some(top)
+          and (rows[row].score < best_score or (rows[row].score == best_score and top <= row))
+      }
+    }
+
     score = rows[index].score
     if score <= 0 or line.shown_row() == index { continue }
     count += 1
@@ -342,17 +469,35 @@ spec fn is_hit<Id: Key + Copy + Owned>(line: Line, rows: [Row<Id>], index: Int) 
     and rows[index].score > 0
 }
 
-fn ids_at<Id: Key + Copy + Owned>(rows: [Row<Id>], listing: Listing, indexes: [Int]) -> Set<Id> {
-  proved require tree.are_rows_in_order(indexes, rows.size)
+// Checks a frame, and lists the rows that aren't inside closed rows.
+fn listing_of<Id: Key + Copy + Owned>(rows: [Row<Id>], budget: Int, focus: Int?) -> Listing
+    fails Refusal {
+  claim if succeeds { result.closing == closing_for(rows, budget, focus) }
+
+  (depths, has_marks) = shape_of(rows)
+  if refusal(depths, budget, focus) is some(reason) { fail reason }
+  if not has_marks { return Listing.whole(depths) }
+
+  fits = focus is some(index) and depths[index] < budget
+  Listing(depths, rows.map(row => row.is_closed), if fits { focus } else { none })
+}
+
+fn ids_at<Id: Key + Copy + Owned>(rows: [Row<Id>], listing: Listing, positions: [Int]) -> Set<Id> {
+  proved require listing.closing.depths.size == rows.size
+  proved require tree.are_rows_in_order(positions, listing.depths.size)
   claim every id: Id {
-    result.has(id) == any index, row in rows { row.id == id and indexes.has(index) }
+    result.has(id) == any index, row in rows {
+      row.id == id and positions.map(position => listing.closing.start(position)).has(index)
+    }
   }
 
-  Set.of(indexes.map(position => rows[listing.start(position)].id))
+  Set.of(positions.map(position => rows[listing.start(position)].id))
 }
 
 // Returns the rows' depths, and whether any row is marked as closed, in one pass.
 fn shape_of<Id: Key + Copy + Owned>(rows: [Row<Id>]) -> (List<Int>, Bool) {
+  claim result.0 == rows.map(row => row.depth) and result.1 == rows.any(row => row.is_closed)
+
   var has_marks = false
   depths = rows.map(row => {
     has_marks = has_marks or row.is_closed
@@ -364,28 +509,39 @@ fn shape_of<Id: Key + Copy + Owned>(rows: [Row<Id>]) -> (List<Int>, Bool) {
 
 // The value of each listed row.
 fn Viewport.values_of(self, rows: [Row<Id>], listing: Listing) -> List<Value> {
+  proved require listing.closing.depths == rows.map(row => row.depth)
+  claim @has_values(listed_rows(rows, listing.closing), result)
+
   size = listing.depths.size
+  proof listed_rows_are_at_starts(rows, listing.closing)
 
   // This only saves time.
-  if size == rows.size { return rows.map(row => @value_of(row.id, row.score, size)) }
+  if size == rows.size {
+    proof all_rows_are_listed(rows, listing.closing)
+    return rows.map(row => @value_of(row.id, row.score, size))
+  }
 
   List.filled_by(size, position => {
-    index = listing.start(position)
-    @value_of(rows[index].id, highest_score(rows[index..listing.start(position + 1)]), size)
+    proof starts_are_listed(listing.closing, position)
+    first = listing.start(position)
+    @value_of(rows[first].id, highest_score(rows, first, listing.start(position + 1)), size)
   })
 }
 
-fn highest_score<Id: Key + Copy + Owned>(rows: [Row<Id>]) -> Int {
-  require not rows.is_empty()
+fn highest_score<Id: Key + Copy + Owned>(rows: [Row<Id>], first: Int, end: Int) -> Int {
+  require 0 <= first < end <= rows.size
+  claim result == top_score(rows, first, end - 1)
 
-  var highest = rows[0].score
-  for row in rows { highest = max(highest, row.score) }
+  var highest = rows[first].score
+  for index in first + 1..end { highest = max(highest, rows[index].score) }
   highest
 }
 
 // A row that was shown last time gets 1, with or without a bonus, so that it wins a tie. A point of
 // score is scaled to be more than all of those together, so they decide nothing else.
 fn Viewport.value_of(self, id: Id, score: Int, tree_size: Size) -> Value {
+  claim result == @scaled_value(id, score, tree_size + 1)
+
   point = i128(tree_size) + 1
   if not @shown.has(id) { return score * point }
   bonus = if score > 0 { @bonus } else { 0 }

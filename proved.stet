@@ -1,7 +1,7 @@
 // Rules that compare one fold with another. This file is only here for its proofs, and the
 // package's users can't import it.
 
-import ./layout
+import ./listing
 import ./outline { Refusal, Row, Viewport }
 import ./tree
 
@@ -19,17 +19,35 @@ pub fn holds_still(
   spec after = viewport
   second = viewport.fold(rows, budget, focus)
 
-  spec first_rows = layout.shown_rows(first)
-  spec second_rows = layout.shown_rows(second)
+  spec closing = outline.closing_for(rows, budget, focus)
+  spec listed = outline.listed_rows(rows, closing)
+  spec first_rows = outline.chosen_in(first, closing)
+  spec second_rows = outline.chosen_in(second, closing)
   prove if rows.all_distinct(row => row.id) { first_rows == second_rows } by {
-    if rows.size > budget {
-      outline.best_rows_stay_best(before, after, rows, first_rows, second_rows)
+    if listed.size > budget {
+      outline.listed_rows_are_remembered(after, rows, closing, first)
+      outline.best_rows_stay_best(before, after, listed, first_rows, second_rows)
     }
 
-    same_rows_are_equal(first_rows, second_rows, rows.size)
+    same_rows_are_equal(first_rows, second_rows, listed.size)
   }
 
   first == second
+}
+
+// With nothing marked as closed, the listed rows are the whole tree, and a position is an index. So
+// the claims on a fold then say just what they would if rows couldn't be closed.
+pub proof fn open_tree_is_listed_whole(rows: [Row<Text>], budget: Int, focus: Int?) {
+  require every row in rows { not row.is_closed }
+
+  spec closing = outline.closing_for(rows, budget, focus)
+  claim identical(outline.listed_rows(rows, closing), rows)
+  claim every index in 0..rows.size {
+    closing.position(index) == index and closing.inside(index) == 0
+  }
+
+  listing.open_tree_is_listed(closing)
+  outline.all_rows_are_listed(rows, closing)
 }
 
 proof fn same_rows_are_equal(a: [Int], b: [Int], size: Int) {

@@ -54,7 +54,7 @@ pub proof fn starts_rise(closing: Closing, from: Int, end: Int) {
 }
 
 // Each row is either a listed row or inside one, and that's the last listed row so far.
-pub proof fn row_is_in_a_span(closing: Closing, index: Int) {
+proof fn row_is_in_a_span(closing: Closing, index: Int) {
   require 0 <= index < closing.depths.size
 
   spec position = closing.position(index + 1) - 1

@@ -2,15 +2,15 @@
 
 part of outline
 
-spec fn Viewport.scaled_value(self, row: Row<Id>, point: Int) -> Int {
-  was_shown = @shown.has(row.id)
-  (if was_shown and row.score > 0 { row.score + @bonus } else { row.score }) * point
-    + Int(was_shown)
+spec fn Viewport.scaled_value(self, id: Id, score: Int, point: Int) -> Int {
+  was_shown = @shown.has(id)
+  (if was_shown and score > 0 { score + @bonus } else { score }) * point + Int(was_shown)
 }
 
 spec fn Viewport.has_values(self, rows: [Row<Id>], values: [Value]) -> Bool {
-  values.size == rows.size
-    and every index, row in rows { values[index] == @scaled_value(row, rows.size + 1) }
+  values.size == rows.size and every index, row in rows {
+    values[index] == @scaled_value(row.id, row.score, rows.size + 1)
+  }
 }
 
 proof fn total_is_scaled<Id: Key + Copy + Owned>(

@@ -1,0 +1,171 @@
+// Why what's known of a choice among the listed rows carries over to the whole tree.
+
+part of outline
+
+proof fn listed_indexes_are_starts(closing: Closing, end: Int) {
+  require 0 <= end <= closing.depths.size
+
+  spec indexes = range_list(0, end).filter(index => closing.is_listed(index))
+  claim indexes.size == closing.position(end)
+  claim every position, index in indexes { index == closing.start(position) }
+
+  decreases end
+
+  if end > 0 {
+    listed_indexes_are_starts(closing, end - 1)
+    if closing.is_listed(end - 1) { listed_row_is_a_start(closing, end - 1) }
+  }
+}
+
+internal proof fn listed_rows_are_at_starts<Id: Key + Copy + Owned>(
+  rows: [Row<Id>],
+  closing: Closing,
+) {
+  require closing.depths.size == rows.size
+
+  spec listed = listed_rows(rows, closing)
+  claim listed.size == closing.size()
+  claim every position, row in listed {
+    index = closing.start(position)
+    index < rows.size and identical(row, scored_row(rows, closing, index))
+  }
+
+  listed_indexes_are_starts(closing, rows.size)
+}
+
+internal proof fn all_rows_are_listed<Id: Key + Copy + Owned>(rows: [Row<Id>], closing: Closing) {
+  require closing.depths.size == rows.size and closing.size() == rows.size
+  claim identical(listed_rows(rows, closing), rows)
+
+  listed_rows_are_at_starts(rows, closing)
+  starts_are_listed(closing, rows.size)
+  prove every index in 0..=rows.size { closing.start(index) == index } by {
+    starts_rise(closing, 0, index)
+    starts_rise(closing, index, rows.size)
+  }
+
+  prove every index in 0..rows.size { closing.inside(index) == 0 } by {
+    starts_are_listed(closing, index)
+  }
+
+  prove every index in 0..rows.size { identical(scored_row(rows, closing, index), rows[index]) }
+}
+
+proof fn listing_has_listed_rows<Id: Key + Copy + Owned>(
+  rows: [Row<Id>],
+  closing: Closing,
+  depths: [Int],
+) {
+  require closing.depths == rows.map(row => row.depth) and closing.lists(depths)
+
+  spec listed = listed_rows(rows, closing)
+  claim depths == listed.map(row => row.depth)
+  claim every index in 0..rows.size {
+    if closing.is_listed(index) {
+      position = closing.position(index)
+      0 <= position < listed.size and identical(listed[position], scored_row(rows, closing, index))
+    }
+  } by {
+    listed_rows_are_at_starts(rows, closing)
+    listed_row_is_a_start(closing, index)
+  }
+
+  listed_rows_are_at_starts(rows, closing)
+}
+
+proof fn lines_show_the_choice(closing: Closing, depths: [Int], shown: [Int], lines: [Line]) {
+  require closing.lists(depths) and tree.are_rows_in_order(shown, depths.size)
+  require selection.has_ancestors(depths, shown)
+  require layout.shown_rows(lines) == shown.map(position => closing.start(position))
+  claim chosen_in(lines, closing) == shown
+  claim every index: Int {
+    layout.shows(lines, index) == layout.shown_rows(lines).has(index)
+  }
+
+  claim every index in 0..closing.depths.size {
+    layout.shows(lines, index) == (closing.is_listed(index) and shown.has(closing.position(index)))
+  }
+
+  claim every line in lines {
+    if line.shown_row() is some(row) {
+      every above in 0..row {
+        if tree.is_ancestor(closing.depths, above, row) { layout.shows(lines, above) }
+      }
+    }
+  }
+
+  prove every position in shown {
+    closing.is_listed(closing.start(position))
+      and closing.position(closing.start(position)) == position
+  } by {
+    starts_are_listed(closing, position)
+  }
+
+  prove every index: Int {
+    layout.shows(lines, index) == layout.shown_rows(lines).has(index)
+  }
+
+  prove every index in 0..closing.depths.size {
+    layout.shows(lines, index) == (closing.is_listed(index) and shown.has(closing.position(index)))
+  } by {
+    if closing.is_listed(index) { listed_row_is_a_start(closing, index) }
+  }
+
+  prove every row in 0..closing.depths.size {
+    every above in 0..row {
+      if layout.shows(lines, row) and tree.is_ancestor(closing.depths, above, row) {
+        layout.shows(lines, above)
+      }
+    }
+  } by {
+    ancestor_is_listed(closing, above, row)
+    listed_row_is_a_start(closing, above)
+    listed_row_is_a_start(closing, row)
+    ancestors_are_the_same(closing, depths, closing.position(above), closing.position(row))
+  }
+}
+
+proof fn ancestor_is_listed(closing: Closing, above: Int, row: Int) {
+  require closing.is_listed(row) and tree.is_ancestor(closing.depths, above, row)
+  claim closing.is_listed(above)
+
+  prove every outer in 0..above {
+    if tree.is_ancestor(closing.depths, outer, above) {
+      tree.is_ancestor(closing.depths, outer, row)
+    }
+  }
+}
+
+// If the ids are distinct, remembering the ids that were shown is remembering the choice.
+internal proof fn listed_rows_are_remembered<Id: Key + Copy + Owned>(
+  viewport: Viewport<Id>,
+  rows: [Row<Id>],
+  closing: Closing,
+  lines: [Line],
+) {
+  require closing.depths.size == rows.size and rows.all_distinct(row => row.id)
+  require every line in lines { layout.is_true_to(line, closing) }
+  require every id: Id {
+    viewport.shown.has(id) == any index, row in rows { row.id == id and layout.shows(lines, index) }
+  }
+
+  claim viewport.showed(listed_rows(rows, closing), chosen_in(lines, closing))
+
+  listed_rows_are_at_starts(rows, closing)
+  prove every index, row in rows { viewport.shown.has(row.id) == layout.shows(lines, index) }
+  prove every index: Int {
+    layout.shows(lines, index) == layout.shown_rows(lines).has(index)
+  }
+
+  prove every index in layout.shown_rows(lines) {
+    closing.start(closing.position(index)) == index
+  } by {
+    listed_row_is_a_start(closing, index)
+  }
+
+  prove every position in 0..closing.size() {
+    chosen_in(lines, closing).has(position) == layout.shows(lines, closing.start(position))
+  } by {
+    starts_are_listed(closing, position)
+  }
+}
