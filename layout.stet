@@ -248,9 +248,7 @@ pub fn lay_out(listing: Listing, shown: [Int], budget: Int) -> List<Line> {
     invariant next == if done == 0 { 0 } else { shown[done - 1] + 1 }
     invariant spare >= 0 and lines.size + spare + Int(tail_has_line) == budget - (shown.size - done)
     invariant covers(lines, closing.start(covered)) and total_rows(lines) == closing.start(covered)
-    invariant every line in lines { is_true_to(line, closing) }
     invariant shown_rows(lines) == shown[..done].map(each => closing.start(each))
-    invariant keeps_runs_whole(lines)
     invariant if done == 0 {
       lines.is_empty()
     } else {

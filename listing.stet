@@ -103,7 +103,6 @@ pub fn Listing.new(depths: [Int], marks: [Bool], focus: Int?) -> Listing {
   var listed_depths = List<Int>(), starts = List<Int>(), index = 0
   while index < depths.size {
     invariant index == closing.start(starts.size) and listed_depths.size == starts.size
-    invariant starts.size <= closing.size()
     invariant every position, start in starts {
       start == closing.start(position)
         and start < depths.size
@@ -115,6 +114,8 @@ pub fn Listing.new(depths: [Int], marks: [Bool], focus: Int?) -> Listing {
     listed_depths.push(depths[index])
     starts.push(index)
     holds_focus = path.get(depths[index]) == index and focus != index
+
+    // The path has one ancestor of the focus at each depth.
     prove holds_focus == (focus is some(row) and tree.is_ancestor(depths, index, row))
     index = if marks[index] and not holds_focus {
       tree.subtree_end(depths, index)
@@ -135,7 +136,6 @@ pub fn Listing.start(self, position: Int) -> Int {
   claim result == @closing.start(position)
 
   if @starts is some(starts) { return starts[position] }
-  proof open_tree_is_listed(@closing)
   position
 }
 
@@ -164,6 +164,5 @@ pub fn Listing.position(self, index: Int) -> Int {
     return starts.partition_point(start => start < index)
   }
 
-  proof open_tree_is_listed(@closing)
   index
 }

@@ -374,8 +374,9 @@ pub fn Viewport.fold(edit self, rows: [Row<Id>], budget: Int, focus: Int? = none
     none
   }
 
-  shown = selection.choose_rows(listing.depths, values, budget, focus_position)
+  // The choice is made in the tree that the claims speak of.
   prove listing.depths == listed_depths and focus_position == listed_focus
+  shown = selection.choose_rows(listing.depths, values, budget, focus_position)
   prove every rival: List<Int> { ranks_alike(self, listed, values, rival, shown) } by {
     totals_rank_by_worth(self, listed, values, rival, shown)
   }
@@ -522,7 +523,6 @@ fn Viewport.values_of(self, rows: [Row<Id>], listing: Listing) -> List<Value> {
   }
 
   List.filled_by(size, position => {
-    proof starts_are_listed(listing.closing, position)
     first = listing.start(position)
     @value_of(rows[first].id, highest_score(rows, first, listing.start(position + 1)), size)
   })

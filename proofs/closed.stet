@@ -38,17 +38,13 @@ internal proof fn all_rows_are_listed<Id: Key + Copy + Owned>(rows: [Row<Id>], c
   claim identical(listed_rows(rows, closing), rows)
 
   listed_rows_are_at_starts(rows, closing)
-  starts_are_listed(closing, rows.size)
   prove every index in 0..=rows.size { closing.start(index) == index } by {
-    starts_rise(closing, 0, index)
     starts_rise(closing, index, rows.size)
   }
 
   prove every index in 0..rows.size { closing.inside(index) == 0 } by {
     starts_are_listed(closing, index)
   }
-
-  prove every index in 0..rows.size { identical(scored_row(rows, closing, index), rows[index]) }
 }
 
 proof fn listing_has_listed_rows<Id: Key + Copy + Owned>(
@@ -66,7 +62,6 @@ proof fn listing_has_listed_rows<Id: Key + Copy + Owned>(
       0 <= position < listed.size and identical(listed[position], scored_row(rows, closing, index))
     }
   } by {
-    listed_rows_are_at_starts(rows, closing)
     listed_row_is_a_start(closing, index)
   }
 
@@ -101,10 +96,6 @@ proof fn lines_show_the_choice(closing: Closing, depths: [Int], shown: [Int], li
     starts_are_listed(closing, position)
   }
 
-  prove every index: Int {
-    layout.shows(lines, index) == layout.shown_rows(lines).has(index)
-  }
-
   prove every index in 0..closing.depths.size {
     layout.shows(lines, index) == (closing.is_listed(index) and shown.has(closing.position(index)))
   } by {
@@ -118,21 +109,7 @@ proof fn lines_show_the_choice(closing: Closing, depths: [Int], shown: [Int], li
       }
     }
   } by {
-    ancestor_is_listed(closing, above, row)
-    listed_row_is_a_start(closing, above)
-    listed_row_is_a_start(closing, row)
     ancestors_are_the_same(closing, depths, closing.position(above), closing.position(row))
-  }
-}
-
-proof fn ancestor_is_listed(closing: Closing, above: Int, row: Int) {
-  require closing.is_listed(row) and tree.is_ancestor(closing.depths, above, row)
-  claim closing.is_listed(above)
-
-  prove every outer in 0..above {
-    if tree.is_ancestor(closing.depths, outer, above) {
-      tree.is_ancestor(closing.depths, outer, row)
-    }
   }
 }
 
@@ -152,7 +129,6 @@ internal proof fn listed_rows_are_remembered<Id: Key + Copy + Owned>(
   claim viewport.showed(listed_rows(rows, closing), chosen_in(lines, closing))
 
   listed_rows_are_at_starts(rows, closing)
-  prove every index, row in rows { viewport.shown.has(row.id) == layout.shows(lines, index) }
   prove every index: Int {
     layout.shows(lines, index) == layout.shown_rows(lines).has(index)
   }

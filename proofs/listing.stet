@@ -12,13 +12,6 @@ proof fn next_row_is_listed(closing: Closing, index: Int) {
   claim every row in index + 1..next { not closing.is_listed(row) }
   claim closing.position(next) == closing.position(index) + 1
 
-  prove every row in index + 1..next { tree.is_ancestor(closing.depths, index, row) }
-  prove every above in 0..index {
-    if tree.is_ancestor(closing.depths, above, next) {
-      tree.is_ancestor(closing.depths, above, index)
-    }
-  }
-
   prove every end in index + 1..=next { closing.position(end) == closing.position(index) + 1 }
 }
 
@@ -38,8 +31,6 @@ pub proof fn starts_are_listed(closing: Closing, position: Int) {
     starts_are_listed(closing, position - 1)
     next_row_is_listed(closing, closing.start(position - 1))
   }
-
-  if index < closing.depths.size { next_row_is_listed(closing, index) }
 }
 
 pub proof fn starts_rise(closing: Closing, from: Int, end: Int) {
@@ -89,18 +80,11 @@ pub proof fn open_tree_is_listed(closing: Closing) {
   claim every index in 0..=closing.depths.size {
     closing.start(index) == index and closing.position(index) == index
   }
-
-  prove every index in 0..=closing.depths.size { closing.start(index) == index }
-  prove every index in 0..=closing.depths.size { closing.position(index) == index }
 }
 
 pub proof fn listed_rows_are_a_tree(closing: Closing, depths: [Int]) {
   require tree.is_tree(closing.depths) and closing.lists(depths)
   claim tree.is_tree(depths)
-
-  prove every position in 0..depths.size { tree.has_place(depths, position) } by {
-    if position > 0 { starts_are_listed(closing, position - 1) }
-  }
 }
 
 // The listed rows in `from..end` are as shallow as any row that they stand for.
@@ -112,7 +96,6 @@ proof fn spans_are_no_shallower(closing: Closing, depths: [Int], from: Int, end:
 
   if from < end {
     spans_are_no_shallower(closing, depths, from, end - 1, least)
-    starts_are_listed(closing, end - 1)
   }
 }
 
@@ -132,11 +115,6 @@ pub proof fn spans_are_as_shallow(
 
   spans_are_no_shallower(closing, depths, from, end, least)
   starts_rise(closing, from, end)
-  if range_list(from, end).first_where(position => depths[position] == least) is some(position) {
-    starts_rise(closing, from, position)
-    starts_rise(closing, position, end)
-    prove closing.depths[closing.start(position)] == least
-  }
 }
 
 // One listed row is another's ancestor in the listing just if it is in the whole tree.
@@ -147,15 +125,6 @@ pub proof fn ancestors_are_the_same(closing: Closing, depths: [Int], above: Int,
 
   if above < position {
     starts_rise(closing, above, position)
-    if tree.is_ancestor(depths, above, position) {
-      starts_are_listed(closing, above)
-      spans_are_no_shallower(closing, depths, above + 1, position, depths[above] + 1)
-    } else if tree.is_ancestor(closing.depths, closing.start(above), closing.start(position)) {
-      prove every between in above + 1..position + 1 { depths[between] > depths[above] } by {
-        starts_rise(closing, above, between)
-        starts_rise(closing, between, position)
-      }
-    }
   } else {
     starts_rise(closing, position, above)
   }
