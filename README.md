@@ -24,6 +24,8 @@ fn main() {
       :row(index, _) => rows[index].id
       :summary(_, count, _) => "… {count} more"
       :crowded(index, _, above, below) => "{rows[index].id} (↑{above} ↓{below})"
+      :closed(index, _, inside, 0, 0) => "{rows[index].id} (+{inside})"
+      :closed(index, _, inside, above, below) => "{rows[index].id} (+{inside} ↑{above} ↓{below})"
     }
 
     Console.print("{"  ".repeat(line.depth())}{text}")
@@ -37,7 +39,7 @@ app
 … 2 more
 ```
 
-demo/main.stet is a longer example. It flattens a nested tree, and follows a build of 2,045 steps in twenty lines.
+demo/main.stet is a longer example. It flattens a nested tree, and follows a build of 2,045 steps in twenty lines, closing each package once it has finished.
 
 ## How rows are chosen
 A tree that fits is shown whole. Otherwise `fold` returns the set of rows with the highest total score that fits in `budget` lines. Each row takes a line, and so does each of its ancestors and each run of hidden rows. A row has `bonus` added to its score if the last fold showed its id and its score in this fold is above 0. Of sets with the same total, the one that keeps more of the last fold's rows wins, whatever their scores, and then the one with the earlier rows. So if last time's rows no longer fit together, one of them can lose to a set that only equals its bonus. `focus` is optional, and is an index into `rows`.
@@ -51,35 +53,83 @@ Give each row an id of its own, or the display can change when nothing else has.
 | `:row(index, depth)` | The row at `rows[index]`. |
 | `:summary(first, count, depth)` | `count` hidden rows, starting at `rows[first]`. One summary covers a whole hidden run, across depths, and is as deep as its shallowest row. |
 | `:crowded(index, depth, above, below)` | A row, with the counts of the rows hidden directly above and below it. You only get these when the focus and its ancestors fit but their summaries don't. |
+| `:closed(index, depth, inside, above, below)` | A closed row, with the number of rows inside it. `above` and `below` are as for `:crowded`, and are 0 unless the line is crowded too. |
 
 As few summaries as possible are crowded, and no more are crowded to make room for a valuable row. So a crowded display only shows a row that's off the focus's path if it would otherwise be a hidden run by itself.
 
-Every line has `depth()`, `shown_row()` and `hidden_count()`.
+Every line has `depth()`, `shown_row()` and `hidden_count()`. A closed row's hidden count includes the rows inside it.
 
 `fold` fails with `:misplaced_row` if a depth is negative or a row has no parent, with `:no_such_focus` if the focus isn't a row's index, and with `:no_room` if the budget is negative, or is 0 and there are rows.
 
 `Viewport.new` refuses a negative bonus by a panic that names it, since that could make the display alternate forever. If your bonus comes from outside, such as a setting, check it first.
 
-Unless the whole tree fits, time and memory grow with the rows times the budget, and there's no limit on that. On one core, bench/main.stet folds 5,000 rows into 20 lines in about 0.5 ms, and a million rows into 50 lines in about 0.25 s. A very tall display costs far more: 20,000 rows into 19,999 lines take about 1.5 s and 400 MB.
+Unless the whole tree fits, time and memory grow with the rows times the budget, leaving out the rows inside closed ones, and there's no limit on that. On one core, bench/main.stet folds 5,000 rows into 20 lines in about 0.5 ms, and a million rows into 50 lines in about 0.25 s. A very tall display costs far more: 20,000 rows into 19,999 lines take about 1.5 s and 400 MB.
+
+## Closing a branch
+Set `is_closed` on a row to hide the rows *inside* it, which are all of its descendants, even if there are lines to spare. The viewport doesn't remember the mark, so set it in each frame. It does nothing on a row with none inside.
+
+```stet
+import scope/outline { Row, Viewport, hidden_hits }
+
+fn main() {
+  rows: List<Row<Text>> = [
+    Row { id: "src", depth: 0 },
+    Row { id: "main.c", depth: 1 },
+    Row { id: "tests", depth: 0, is_closed: true },
+    Row { id: "args.test", depth: 1, score: 100 },
+    Row { id: "help.test", depth: 1 },
+    Row { id: "main.test", depth: 1, score: 100 },
+  ]
+
+  var viewport = Viewport<Text>.new(bonus: 5)
+  for line in viewport.fold(rows, budget: 20) {
+    var text = "  ".repeat(line.depth())
+    text.add(if line.shown_row() is some(index) { rows[index].id } else { "…" })
+    if line.hidden_count() > 0 { text.add(" (+{line.hidden_count()})") }
+
+    hits = hidden_hits(line, rows)
+    if hits.best is some(index) { text.add(" {hits.count} failed, such as {rows[index].id}") }
+    Console.print(text)
+  }
+}
+```
+```text
+src
+  main.c
+tests (+3) 2 failed, such as args.test
+```
+
+- **Its line.** A closed row that's shown takes one `:closed` line, and the next hidden run starts after the rows inside it. If it's hidden, its run counts it and every row inside.
+- **Its score** is the highest of its own and all of those inside it, so closing a folder doesn't bury a failure. That's its score in every rule, the bonus included.
+- **The choice.** Rows are chosen as described above, from those that aren't inside closed rows. If those all fit, they're all shown. The rows inside don't count as shown at the next fold.
+- **The focus** opens the closed rows that it's inside, for that fold alone, and they then have their own scores. A closed row that has the focus itself stays closed, and a focus whose path doesn't fit opens nothing.
+- **What's in there.** For a line of any kind, `hidden_hits(line, rows)` gives the `count` of the rows that it hides that score above 0, and the index of the `best` of them, or none. It goes by each row's own score, with no bonus, and the earliest wins a tie. Pass it the rows that you folded, since it reads the hidden ones on each call, and panics if the line counts rows that aren't there.
+
+Indexes are always those of the whole tree, and a misplaced row is refused inside a closed row too. The rows inside closed rows are only read, whatever the budget or the nesting: 3,000 closed roots with a million rows inside fold into 2,000 lines in about 40 ms.
 
 ## What's proved
-These are claims in outline.stet and proved.stet. They hold for every tree, budget, focus, score, bonus and history. The proofs are checked for ids of Int and Text, or just Text for a repeated frame.
+These are claims in outline.stet and proved.stet. They hold for every tree, budget, focus, score, bonus and history, whichever rows are closed. The proofs are checked for ids of Int and Text, or just Text for a repeated frame and for `hidden_hits`.
+
+Call a row *listed* if it isn't inside a row that's closed in this fold. A closed row's score below is the highest of its own and those inside it.
 
 **What you see**
 - The result never has more lines than the budget.
 - Every shown row has its ancestors shown.
 - The focus is shown whenever the budget has a line for it and for each of its ancestors.
-- The shown rows plus the hidden counts equal the size of the tree. Each row is accounted for exactly once, in order, and each line has the depth that's described above.
-- A tree that fits is shown whole. If no score is negative, a tree that doesn't fit uses every line.
+- No row is shown from inside a row that's marked as closed, unless the focus is inside that row too and its path fits.
+- A shown row's line is `:closed` just if rows are closed inside it, and then it has their number.
+- The shown rows plus the hidden counts, including those inside closed rows, equal the size of the tree. Each row is accounted for exactly once, in order, and each line has the depth that's described above.
+- If the listed rows fit, just those are shown. If they don't fit and none has a negative score, every line is used.
 - Each run of hidden rows is counted in one place.
+- `hidden_hits` counts just the rows that the line hides and whose own scores are above 0, and gives the earliest of the highest, or none if there are none.
 
-**Which rows are chosen,** when the tree doesn't fit. Call a set of rows *allowed* if it has its rows' ancestors, has the focus if the focus's path fits, and fits the budget with a line for each row and each summary. If there's no such set, the allowed ones are those that leave the fewest summaries without a line.
+**Which rows are chosen,** when the listed rows don't fit. Call a set of listed rows *allowed* if it has its rows' ancestors, has the focus if the focus's path fits, and fits the budget with a line for each row and each summary. If there's no such set, the allowed ones are those that leave the fewest summaries without a line.
 - You get an allowed set. It only has crowded lines if some summary has no line, and then every line is used.
 - No allowed set has a higher total score, with the bonus added for each row that was shown last time and scores above 0 now.
-- So if none of last time's rows scores above 0, no allowed set has higher scores, however large the bonus is.
+- So if none of last time's rows is listed and scores above 0, no allowed set has higher scores, however large the bonus is.
 - An allowed set that keeps more of last time's rows, whatever they score, has a lower total, and never an equal one. If sets tie on both counts, the earlier rows win.
-- So if last time's rows are still an allowed set, none of them goes unless the scores that you see beat theirs, by more than the bonus for each row that goes and still scores above 0.
-- No line is spent on a summary of one row, unless that row's score is negative.
+- So if those of last time's rows that are still listed are an allowed set, none of them goes unless the scores that you see beat theirs, by more than the bonus for each row that goes and still scores above 0.
+- No line is spent on a summary of one listed row, unless that row's score is negative.
 
 **From one call to the next**
 - A new viewport remembers nothing. After a fold, it remembers the ids of just the rows that it showed, and its bonus never changes.
@@ -91,11 +141,12 @@ These are claims in outline.stet and proved.stet. They hold for every tree, budg
 The longer arguments are in proofs/. A plan is shown to follow a recurrence, and the recurrence to beat every allowed set. A crowded display has an argument of its own.
 
 ## What's only tested
-- In a crowded result, which summaries still get a line, which row carries each of the others, and that a row with nothing to carry is a plain `:row`.
+- In a crowded result, which summaries still get a line, which row carries each of the others, and that an open row with nothing to carry is a plain `:row`.
 - That a misplaced row in a refusal is the first one, and the text of each refusal.
 - That `depth()`, `shown_row()` and `hidden_count()` return what a line holds. The claims read the lines through them.
 - That `Viewport.new` accepts a bonus of 0 or more, and the text of its panic.
+- That `hidden_hits` only panics for a line that counts rows that aren't there.
 
-The tests also compare whole results with two models that share no code with the package. One tries every set of rows, on every shape of tree up to 7 rows with each budget and focus, and on random sequences of frames of up to 10 rows. The other goes up to 300 rows, to 140 lines, and to crowded displays that are 40 levels deep.
+The tests also compare whole results with two models that share no code with the package. One tries every set of rows, on every shape of tree up to 7 rows with each budget and focus, and on random sequences of frames of up to 10 rows. The other goes up to 300 rows, to 140 lines, and to crowded displays that are 40 levels deep. With closed rows, they cover every way to close the rows of a tree of up to 5, and random sequences of frames of over 200 rows.
 
-Time and memory aren't proved. Trees of 100,000 rows are tested, and bench/main.stet is run by hand.
+Time and memory aren't proved. Trees of 100,000 rows are tested, as are a million rows inside closed ones, and bench/main.stet is run by hand.
