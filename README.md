@@ -147,6 +147,6 @@ The longer arguments are in proofs/. A plan is shown to follow a recurrence, and
 - That `Viewport.new` accepts a bonus of 0 or more, and the text of its panic.
 - That `hidden_hits` only panics for a line that counts rows that aren't there.
 
-The tests also compare whole results with two models that share no code with the package. One tries every set of rows, on every shape of tree up to 7 rows with each budget and focus, and on random sequences of frames of up to 10 rows. The other goes up to 300 rows, to 140 lines, and to crowded displays that are 40 levels deep. With closed rows, they cover every way to close the rows of a tree of up to 5, and random sequences of frames of over 200 rows.
+The tests also compare whole results with two models that share no code with the package. One tries every set of rows, on every shape of tree up to 7 rows with each budget and focus, and on random sequences of frames of up to 10 rows. The other goes up to 300 rows, to 140 lines, and to crowded displays that are 40 levels deep. With closed rows, they cover every way to close the rows of a tree of up to 5, and random sequences of frames of up to about 230 rows.
 
 Time and memory aren't proved. Trees of 100,000 rows are tested, as are a million rows inside closed ones, and bench/main.stet is run by hand.
