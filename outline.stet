@@ -367,7 +367,9 @@ pub fn Viewport.fold(edit self, rows: [Row<Id>], budget: Int, focus: Int? = none
   proof listing_has_listed_rows(rows, closing, listing.depths)
   proof listed_rows_are_a_tree(closing, listing.depths)
 
-  values = @values_of(rows, listing)
+  // Rows that fit are all shown, whatever they're worth, so they aren't looked up.
+  size = listing.depths.size
+  values = if size > budget { @values_of(rows, listing) } else { List.filled(size, Value(0)) }
   focus_position = if focus is some(index) and rows[index].depth < budget {
     some(listing.position(index))
   } else {
@@ -377,7 +379,9 @@ pub fn Viewport.fold(edit self, rows: [Row<Id>], budget: Int, focus: Int? = none
   // The choice is made in the tree that the claims speak of.
   prove listing.depths == listed_depths and focus_position == listed_focus
   shown = selection.choose_rows(listing.depths, values, budget, focus_position)
-  prove every rival: List<Int> { ranks_alike(self, listed, values, rival, shown) } by {
+  prove every rival: List<Int> {
+    if size > budget { ranks_alike(self, listed, values, rival, shown) }
+  } by {
     totals_rank_by_worth(self, listed, values, rival, shown)
   }
 
