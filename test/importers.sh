@@ -1,0 +1,47 @@
+#!/bin/sh
+# Programs that add the package as README.md says are proved and released, and then run.
+set -eu
+. test/new_project.sh
+
+# Prints README.md's first or second example.
+readme_example() {
+  awk -v wanted="$1" '/^```/ { on = $0 == "```stet" && ++seen == wanted; next } on' \
+    "$package/README.md"
+}
+
+# This one comes first, so it has nothing from any earlier proof or build.
+release first_example <<END
+$(readme_example 1)
+END
+expect_output 'app
+  … 2 more
+  main.c
+… 2 more'
+
+release closing_example <<END
+$(readme_example 2)
+END
+expect_output 'src
+  main.c
+tests (+3) 2 failed, such as args.test'
+
+# Only the package's claims show that this index is in range.
+release no_panics <<'END'
+must only panic explicitly
+
+import scope/outline { Row, Viewport }
+
+fn print_shown(rows: [Row<Text>], budget: Int) {
+  var viewport = Viewport<Text>.new(bonus: 5)
+  lines = viewport.fold(rows, budget) catch _ { return }
+  for line in lines {
+    if line.shown_row() is some(index) { Console.print(rows[index].id) }
+  }
+}
+
+fn main() {
+  rows: List<Row<Text>> = [Row { id: "app", depth: 0 }]
+  print_shown(rows, 3)
+}
+END
+expect_output app
