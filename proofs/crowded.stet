@@ -174,7 +174,8 @@ proof fn picked_rows_are_best(
 
   require values.size == size and has_ancestors(depths, path)
   require tree.are_rows_in_order(shown, size) and shown.size == path.size + picked.size
-  require every row: Int { shown.has(row) == (path.has(row) or picked.has(row)) }
+  require every row in path + picked { shown.has(row) }
+  require every row in shown { path.has(row) or picked.has(row) }
   require every row in picked { layout.is_lone(path, size, row) and values[row] >= 0 }
   require every left_out in 0..size {
     if layout.is_lone(path, size, left_out) and values[left_out] >= 0 and not picked.has(left_out) {
@@ -249,7 +250,9 @@ pub proof fn summarized_row_is_a_loss(
   spec size = depths.size
   spec crowding = layout.crowding(shown, size, budget)
 
-  require values.size == size and tree.are_rows_in_order(shown, size) and shown.size < budget
+  // The limit is that of any list in code. It makes `more`, below, one of the rivals.
+  require values.size == size <= 1 << 48
+  require tree.are_rows_in_order(shown, size) and shown.size < budget
   require layout.is_lone(shown, size, row) and is_allowed(shown, depths, budget, focus, crowding)
   require every rival: List<Int> {
     if is_allowed(rival, depths, budget, focus, crowding) { wins(values, shown, rival) }
