@@ -496,6 +496,12 @@ fn ids_at<Id: Key + Copy + Owned>(rows: [Row<Id>], listing: Listing, positions: 
     }
   }
 
+  // This names the row that each id came from, which can't be told from an id with only one value.
+  prove every position in positions {
+    index = listing.closing.start(position)
+    index < rows.size and positions.map(each => listing.closing.start(each)).has(index)
+  }
+
   Set.of(positions.map(position => rows[listing.start(position)].id))
 }
 
@@ -523,12 +529,22 @@ fn Viewport.values_of(self, rows: [Row<Id>], listing: Listing) -> List<Value> {
   // This only saves time.
   if size == rows.size {
     proof all_rows_are_listed(rows, listing.closing)
-    return rows.map(row => @value_of(row.id, row.score, size))
+    return rows.map(row => @value_of(@shown.has(row.id), row.score, size))
+  }
+
+  // Importers need this step if their type of id has only one value.
+  prove every position, row in listed_rows(rows, listing.closing) {
+    first = listing.closing.start(position)
+    row.score == top_score(rows, first, listing.closing.start(position + 1) - 1)
+      and @shown.has(row.id) == @shown.has(rows[first].id)
+  } by {
+    starts_are_listed(listing.closing, position)
   }
 
   List.filled_by(size, position => {
     first = listing.start(position)
-    @value_of(rows[first].id, highest_score(rows, first, listing.start(position + 1)), size)
+    score = highest_score(rows, first, listing.start(position + 1))
+    @value_of(@shown.has(rows[first].id), score, size)
   })
 }
 
@@ -542,12 +558,13 @@ fn highest_score<Id: Key + Copy + Owned>(rows: [Row<Id>], first: Int, end: Int) 
 }
 
 // A row that was shown last time gets 1, with or without a bonus, so that it wins a tie. A point of
-// score is scaled to be more than all of those together, so they decide nothing else.
-fn Viewport.value_of(self, id: Id, score: Int, tree_size: Size) -> Value {
-  claim result == @scaled_value(id, score, tree_size + 1)
+// score is scaled to be more than all of those together, so they decide nothing else. It isn't
+// given the id, since the prover can't follow the lookup of a parameter whose type is `()`.
+fn Viewport.value_of(self, was_shown: Bool, score: Int, tree_size: Size) -> Value {
+  claim result == @scaled_value(was_shown, score, tree_size + 1)
 
   point = i128(tree_size) + 1
-  if not @shown.has(id) { return score * point }
+  if not was_shown { return score * point }
   bonus = if score > 0 { @bonus } else { 0 }
   (i128(score) + bonus) * point + 1
 }

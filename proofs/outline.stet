@@ -2,14 +2,13 @@
 
 part of outline
 
-spec fn Viewport.scaled_value(self, id: Id, score: Int, point: Int) -> Int {
-  was_shown = @shown.has(id)
+spec fn Viewport.scaled_value(self, was_shown: Bool, score: Int, point: Int) -> Int {
   (if was_shown and score > 0 { score + @bonus } else { score }) * point + Int(was_shown)
 }
 
 spec fn Viewport.has_values(self, rows: [Row<Id>], values: [Value]) -> Bool {
   values.size == rows.size and every index, row in rows {
-    values[index] == @scaled_value(row.id, row.score, rows.size + 1)
+    values[index] == @scaled_value(@shown.has(row.id), row.score, rows.size + 1)
   }
 }
 
