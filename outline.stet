@@ -416,6 +416,9 @@ pub fn Viewport.fold(edit self, rows: [Row<Id>], budget: Int, focus: Int? = none
 
   // This carries what's known about the chosen rows over to the lines.
   proof lines_show_the_choice(closing, listing.depths, shown, lines)
+
+  // Without this, each importer would need a long search, for its own type of id.
+  proof only_the_focus_opens_rows(rows, budget, focus, lines)
   lines
 }
 

@@ -113,6 +113,30 @@ proof fn lines_show_the_choice(closing: Closing, depths: [Int], shown: [Int], li
   }
 }
 
+// A shown row is listed, so any row above it that's marked as closed was opened by the focus.
+proof fn only_the_focus_opens_rows<Id: Key + Copy + Owned>(
+  rows: [Row<Id>],
+  budget: Int,
+  focus: Int?,
+  lines: [Line],
+) {
+  spec depths = rows.map(row => row.depth)
+
+  require every line in lines { layout.is_true_to(line, closing_for(rows, budget, focus)) }
+
+  claim every line in lines {
+    if line.shown_row() is some(row) {
+      every above in 0..row {
+        if rows[above].is_closed and tree.is_ancestor(depths, above, row) {
+          focus is some(index)
+            and tree.is_ancestor(depths, above, index)
+            and rows[index].depth < budget
+        }
+      }
+    }
+  }
+}
+
 // If the ids are distinct, remembering the ids that were shown is remembering the choice.
 internal proof fn listed_rows_are_remembered<Id: Key + Copy + Owned>(
   viewport: Viewport<Id>,

@@ -22,16 +22,39 @@ proof fn total_is_scaled<Id: Key + Copy + Owned>(
   claim selection.total(values, chosen, 0)
     == viewport.worth(rows, chosen) * (rows.size + 1) + viewport.kept(rows, chosen)
 
-  prove every end in 0..=rows.size {
-    done = range_list(0, end)
-    score = done.sum(index => if chosen.has(index) { rows[index].score } else { 0 })
-    kept = done.count(index => chosen.has(index) and viewport.shown.has(rows[index].id))
-    bonuses = done.count(index => {
-      chosen.has(index) and viewport.shown.has(rows[index].id) and rows[index].score > 0
-    })
+  total_is_scaled_up_to(viewport, rows, values, chosen, rows.size)
+}
 
-    done.sum(index => if chosen.has(index) { values[index] } else { 0 })
-      == (score + viewport.bonus * bonuses) * (rows.size + 1) + kept
+// Each importer proves this for its own type of id, so the induction isn't left to a long search.
+proof fn total_is_scaled_up_to<Id: Key + Copy + Owned>(
+  viewport: Viewport<Id>,
+  rows: [Row<Id>],
+  values: [Value],
+  chosen: [Int],
+  end: Int,
+) {
+  require viewport.has_values(rows, values) and 0 <= end <= rows.size
+
+  spec done = range_list(0, end)
+  spec score = done.sum(index => if chosen.has(index) { rows[index].score } else { 0 })
+  spec kept = done.count(index => chosen.has(index) and viewport.shown.has(rows[index].id))
+  spec bonuses = done.count(index => {
+    chosen.has(index) and viewport.shown.has(rows[index].id) and rows[index].score > 0
+  })
+
+  claim done.sum(index => if chosen.has(index) { values[index] } else { 0 })
+    == (score + viewport.bonus * bonuses) * (rows.size + 1) + kept
+
+  decreases end
+
+  if end > 0 {
+    total_is_scaled_up_to(viewport, rows, values, chosen, end - 1)
+    spec row = rows[end - 1]
+    prove values[end - 1]
+      == viewport.scaled_value(viewport.shown.has(row.id), row.score, rows.size + 1)
+    cases chosen.has(end - 1)
+    cases viewport.shown.has(row.id)
+    cases row.score > 0
   }
 }
 
