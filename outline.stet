@@ -541,6 +541,7 @@ fn Viewport.values_of(self, rows: [Row<Id>], listing: Listing) -> List<Value> {
     row.score == top_score(rows, first, listing.closing.start(position + 1) - 1)
       and @shown.has(row.id) == @shown.has(rows[first].id)
   } by {
+    // The next listed row comes just after the rows inside this one.
     starts_are_listed(listing.closing, position)
   }
 

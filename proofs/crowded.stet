@@ -274,8 +274,7 @@ pub proof fn summarized_row_is_a_loss(
     index => if more.has(index) { values[index] } else { 0 },
     index => if shown.has(index) { values[index] } else { 0 },
   )
-  prove total(values, more, 0) == total(values, shown, 0) + values[row]
-  prove is_allowed(more, depths, budget, focus, crowding)
+
+  // Showing the row too is allowed, and would win a tie, so it can only lose by a lower total.
   prove wins(values, shown, more)
-  prove not is_earliest(shown, more, size)
 }

@@ -53,6 +53,8 @@ proof fn total_is_scaled_up_to<Id: Key + Copy + Owned>(
     prove values[end - 1]
       == viewport.scaled_value(viewport.shown.has(row.id), row.score, rows.size + 1)
     cases chosen.has(end - 1)
+
+    // These decide whether the row gets the bonus, which leaves only algebra in each case.
     cases viewport.shown.has(row.id)
     cases row.score > 0
   }
