@@ -1,7 +1,7 @@
 # outline
 Chooses which rows of a large hierarchy to show in a fixed number of lines, as a live build display or a search sidebar has to. It keeps the most valuable rows with their ancestors, and summarizes the rest.
 
-Add it to a Stet project with `stet add DIR scope/outline`, where DIR is this folder.
+Add it to a Stet project with `stet add DIR scope/outline`, where DIR is this folder. Your program proves the package's claims again, for its own type of id, so its first release takes about 10 to 30 seconds on four cores, or up to a minute on one. Later ones reuse those proofs.
 
 ```stet
 import scope/outline { Row, Viewport }
@@ -108,7 +108,9 @@ tests (+3) 2 failed, such as args.test
 Indexes are always those of the whole tree, and a misplaced row is refused inside a closed row too. The rows inside closed rows are only read, whatever the budget or the nesting: 3,000 closed roots with a million rows inside fold into 2,000 lines in about 40 ms.
 
 ## What's proved
-These are claims in outline.stet and proved.stet. They hold for every tree, budget, focus, score, bonus and history, whichever rows are closed. The proofs are checked for ids of Int and Text, or just Text for a repeated frame and for `hidden_hits`.
+These are claims in outline.stet and proved.stet. They hold for every tree, budget, focus, score, bonus and history, whichever rows are closed. The package's own proof is for ids of Int and Text, or just Text for a repeated frame and for `hidden_hits`.
+
+Your program can rely on the claims of `fold` and `hidden_hits`, which it proves for its own ids. So under `must only panic explicitly`, `rows[index]` needs no check if the index came from a line. `must not panic` is too strict, since it rules out the panics that this page describes.
 
 Call a row *listed* if it isn't inside a row that's closed in this fold. A closed row's score below is the highest of its own and those inside it.
 
@@ -146,6 +148,7 @@ The longer arguments are in proofs/. A plan is shown to follow a recurrence, and
 - That `depth()`, `shown_row()` and `hidden_count()` return what a line holds. The claims read the lines through them.
 - That `Viewport.new` accepts a bonus of 0 or more, and the text of its panic.
 - That `hidden_hits` only panics for a line that counts rows that aren't there.
+- That a program which imports the package can be proved and released. `stet test --scripts` tries that in new projects with an empty cache, for both examples above and for several types of id. It also checks that no claim is proved on a condition that importers don't get. slow/id_kinds.sh tries 29 kinds of id, and is run by hand.
 
 The tests also compare whole results with two models that share no code with the package. One tries every set of rows, on every shape of tree up to 7 rows with each budget and focus, and on random sequences of frames of up to 10 rows. The other goes up to 300 rows, to 140 lines, and to crowded displays that are 40 levels deep. With closed rows, they cover every way to close the rows of a tree of up to 5, and random sequences of frames of up to about 230 rows.
 

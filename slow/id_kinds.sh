@@ -1,6 +1,6 @@
 #!/bin/sh
 # For each kind of type that an id can have, releases a program that relies on the package's claims.
-# Run it from the package's folder after a change to outline.stet or its proofs. It takes about ten
+# Run it from the package's folder after a change to outline.stet or its proofs. It takes about six
 # minutes, or name some kinds to try just those.
 set -eu
 . test/new_project.sh
