@@ -1,21 +1,22 @@
 # Notes
 
 ## Open questions about the spec
-None.
+- What is the focus's neighbor next to a closed row? The ticket says "at any depth", and doesn't mention closing. Rule 9 forbids showing a row from inside a closed one, and an arrow key would skip it. So for now the neighbors are the nearest rows that aren't inside closed rows: the row before can be a closed row, and the row after a closed focus is the first one past those inside it.
 
 ## Rules that must always hold
-These hold whatever I close. A closed row scores the highest of its own score and those inside it, and rules 5 to 7 are about the rows that aren't inside closed rows.
+These hold whatever I close. A closed row scores the highest of its own score and those inside it, and rules 5 to 7 and 11 are about the rows that aren't inside closed rows.
 
 1. The outline never takes more lines than I have.
 2. I never see a row without all of its ancestors.
 3. The row that I'm focused on is there whenever it and its ancestors fit.
 4. No row is lost or counted twice: the rows that I see and the counts on summaries, crowded rows and closed rows add up to the whole tree.
-5. No other choice of rows that fits, keeps those rules and is no more crowded is worth more than the one I get.
-6. The display doesn't flicker: a row that I saw last time, and that still scores above 0, keeps its place unless the alternative beats its bonus. An exact tie is settled as README.md says, so where last time's rows no longer fit together, it can go to a choice that keeps at least as many of them.
+5. No other choice of rows that fits, keeps those rules, has the neighbors that are kept and is no more crowded is worth more than the one I get.
+6. The display doesn't flicker: a row that I saw last time, and that still scores above 0, keeps its place unless the alternative beats its bonus, or a neighbor that's kept needs the room. An exact tie is settled as README.md says, so where last time's rows no longer fit together, it can go to a choice that keeps at least as many of them.
 7. However large the bonus, if none of the rows that I saw last time scores above 0 now, my rows have as high a total score as a new viewport would give me.
-8. If my ids are distinct, folding the same frame again changes nothing.
+8. If my ids are distinct, folding the same frame again, asking for neighbors both times or neither, changes nothing.
 9. I never see a row from inside a closed row, unless the focus is inside that row too.
 10. If I import the package as README.md shows, nothing in the package stops me from proving and releasing my program, whatever my type of id, and on a machine that has never proved it.
+11. When I ask for the focus's neighbors, I see each one that there's room for, whatever the scores and whatever I saw last time. Those are the ones that are *kept*.
 
 ## Other rules
 - If all the rows that aren't inside closed rows fit, showing them comes before rule 5, so even rows with negative scores appear.
@@ -28,3 +29,5 @@ These hold whatever I close. A closed row scores the highest of its own score an
 - A closed row's bonus goes by its own id, whether it was open or closed when it was shown. The rows inside it don't count as shown, and don't pass a bonus on to it.
 - A shown closed row takes one line, with the count inside kept apart from any counts above and below. With no rows inside, it's an ordinary row.
 - The rows that a line hides are all those that it counts: above, inside and below. Which of them score above 0, and which is highest, goes by their own scores, and the earliest wins a tie.
+- There's room for a neighbor if it fits with the focus, the ancestors of both and a line for every summary. The row after is tried first, and if it's kept, the row before has to fit along with it. A neighbor with no room is an ordinary row.
+- Asking for neighbors lasts for one fold, and does nothing without a focus whose path fits. At the next fold, they count as shown, like any other row.
