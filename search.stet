@@ -23,21 +23,20 @@ pub spec fn are_within(values: [Value], limit: Int) -> Bool {
 // values that are added to it bring it near a real total.
 pub const impossible: i128 = -(1 << 126)
 
-// What a search is given. The rows in `path` are shown whatever they're worth, and their lines are
+// What a search is given. The required rows are shown whatever they're worth, and their lines are
 // already paid for.
-pub spec data Problem { depths: List<Int>, values: List<Value>, path: List<Int> }
+pub spec data Problem { depths: List<Int>, values: List<Value>, required: List<Int> }
 
-pub spec fn Problem.is_on_path(self, row: Int) -> Bool {
-  0 <= row < @depths.size and @path.get(@depths[row]) == row
-}
+pub spec fn Problem.is_required(self, row: Int) -> Bool { @required.has(row) }
 
-// The recurrence that a plan solves: the best total from this row on, leaving out the path.
+// The recurrence that a plan solves: the best total from this row on, leaving out the required
+// rows.
 pub spec fn Problem.best(self, row: Int, left: Int, run_is_open: Bool) -> Int {
   claim result >= impossible
   decreases @depths.size - row
 
   if not 0 <= row < min(@depths.size, @values.size) { return 0 }
-  if @is_on_path(row) { return @best(row + 1, left, false) }
+  if @is_required(row) { return @best(row + 1, left, false) }
   if left <= 0 and not run_is_open { return impossible }
 
   past_subtree = tree.next_no_deeper(@depths, row + 1, @depths[row])
@@ -74,20 +73,21 @@ pub spec fn Plan.solves(self, problem: Problem) -> Bool {
   @rows == problem.depths.size and solve_from(@choices, @lines, problem, 0)
 }
 
-// The rows in `path`, one for each depth, are always shown, and `lines` is what's left after them.
+// The required rows are always shown, and `lines` is what's left after them.
 // This takes time and bytes in proportion to the number of rows times `lines`.
-pub fn Plan.new(depths: [Int], values: [Value], path: [Int], lines: Size) -> Plan {
+pub fn Plan.new(depths: [Int], values: [Value], required: [Int], lines: Size) -> Plan {
   require values.size == depths.size
   proved require every depth in depths { depth >= 0 }
+  proved require tree.are_rows_in_order(required, depths.size)
   proved require are_within(values, value_limit(depths.size))
   claim result.rows == depths.size and result.lines == lines
   claim depths.size * lines <= 1 << 56
-  claim result.solves(Problem { depths, values, path })
+  claim result.solves(Problem { depths, values, required })
 
   choice_count =
     Size.of(i128(depths.size) * lines) else panic("the plan is too large for any memory")
   var choices = List.filled(choice_count, Choice.hide)
-  spec problem = Problem { depths, values, path }
+  spec problem = Problem { depths, values, required }
   spec limit = value_limit(depths.size)
 
   // A plan that fits in memory has too few lines for a total to overflow.
@@ -103,7 +103,10 @@ pub fn Plan.new(depths: [Int], values: [Value], path: [Int], lines: Size) -> Pla
   // needed. The end of the tree acts as one more root.
   var landings: List<Landing> = [Landing { depth: 0, totals: fresh }]
 
+  var required_left = required.size
   for row in reverse 0..depths.size {
+    invariant 0 <= required_left <= required.size
+    invariant every i, each in required { (i < required_left) == (each < row) }
     invariant are_totals(fresh, lines, limit) and are_landings(landings, lines, limit)
     invariant are_best(fresh, problem, row, false) and are_landings_for(landings, problem, row)
 
@@ -113,9 +116,10 @@ pub fn Plan.new(depths: [Int], values: [Value], path: [Int], lines: Size) -> Pla
     prepare_landing(edit landings, depths[row])
     edit in_run = landings[landings.size - 1].totals
     spec past_subtree = tree.next_no_deeper(depths, row + 1, depths[row])
-    if path.get(depths[row]) == row {
+    if required.get(required_left - 1) == row {
       // Every choice includes this row, so its value decides nothing. It only ends an open run.
       in_run.copy_from(fresh)
+      required_left -= 1
     } else {
       prove every left in 1..=lines { in_run[left - 1] <= in_run[left] } by {
         another_line_never_hurts(problem, past_subtree, left - 1, true)
@@ -131,11 +135,11 @@ pub fn Plan.new(depths: [Int], values: [Value], path: [Int], lines: Size) -> Pla
   Plan { rows: depths.size, lines, choices }
 }
 
-// Whether showing a row that's not on the path leads to the best total.
+// Whether showing a row that isn't required leads to the best total.
 pub fn Plan.shows(self, row: Int, lines_left: Int, run_is_open: Bool) -> Bool {
   require 0 <= row < @rows, 1 <= lines_left <= @lines
   claim every problem: Problem {
-    if @solves(problem) and not problem.is_on_path(row) {
+    if @solves(problem) and not problem.is_required(row) {
       result == problem.is_worth_showing(row, lines_left, run_is_open)
     }
   }

@@ -162,40 +162,41 @@ fn lone_rows(path: [Int], tree_size: Size) -> List<Int> {
   lone
 }
 
-// Goes down the tree, showing the path, and spending the spare lines as the plan says.
-fn best_rows(depths: [Int], values: [Value], path: [Int], spare: Size) -> List<Int> {
+// Goes down the tree, showing the required rows, and spending the spare lines as the plan says.
+fn best_rows(depths: [Int], values: [Value], required: [Int], spare: Size) -> List<Int> {
   require values.size == depths.size
-  proved require tree.is_tree(depths) and tree.is_path(depths, path)
-  proved require layout.lines_taken(path, 0, depths.size) <= path.size + spare
+  proved require tree.is_tree(depths)
+  proved require tree.are_rows_in_order(required, depths.size) and has_ancestors(depths, required)
+  proved require layout.lines_taken(required, 0, depths.size) <= required.size + spare
   proved require search.are_within(values, search.value_limit(depths.size))
-  claim result.size <= path.size + spare
+  claim result.size <= required.size + spare
   claim tree.are_rows_in_order(result, depths.size)
   claim has_ancestors(depths, result)
-  claim every row in path { result.has(row) }
-  claim layout.lines_taken(result, 0, depths.size) <= path.size + spare
+  claim every row in required { result.has(row) }
+  claim layout.lines_taken(result, 0, depths.size) <= required.size + spare
   claim every rival: List<Int> {
-    if extends(rival, depths, path)
-        and layout.lines_taken(rival, 0, depths.size) <= path.size + spare {
+    if extends(rival, depths, required)
+        and layout.lines_taken(rival, 0, depths.size) <= required.size + spare {
       wins(values, result, rival)
     }
   }
 
-  spec problem = Problem { depths, values, path }
-  plan = Plan(depths, values, path, spare)
-  var shown = List<Int>(), row = 0, path_done = 0, lines_left: Int = spare, run_is_open = false
+  spec problem = Problem { depths, values, required }
+  plan = Plan(depths, values, required, spare)
+  var shown = List<Int>(), row = 0, required_done = 0, lines_left: Int = spare, run_is_open = false
   while row < depths.size {
-    invariant shown.size + max(lines_left, 0) <= path_done + spare
+    invariant shown.size + max(lines_left, 0) <= required_done + spare
     invariant every above in 0..row {
       if tree.is_ancestor(depths, above, row) { shown.has(above) }
     }
 
-    invariant every depth in 0..path_done { path[depth] < row and shown.has(path[depth]) }
-    invariant path_done == path.size or row <= path[path_done]
+    invariant every i in 0..required_done { required[i] < row and shown.has(required[i]) }
+    invariant required_done == required.size or row <= required[required_done]
     invariant shown + walk(problem, row, lines_left, run_is_open) == walk(problem, 0, spare, false)
 
-    is_on_path = path.get(path_done) == row
-    if is_on_path or (lines_left > 0 and plan.shows(row, lines_left, run_is_open)) {
-      if is_on_path { path_done += 1 } else { lines_left -= 1 }
+    is_required = required.get(required_done) == row
+    if is_required or (lines_left > 0 and plan.shows(row, lines_left, run_is_open)) {
+      if is_required { required_done += 1 } else { lines_left -= 1 }
       shown.push(row)
       run_is_open = false
       row += 1

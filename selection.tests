@@ -55,3 +55,9 @@ test "the best of those rows come first, and one worth less than nothing stays h
 test "a focus whose path doesn't fit is passed over" {
   expect choose_rows(gapped, last_is_best, 2, 5) == [9]
 }
+
+test "the required rows can be on several branches, and the best rows get the other lines" {
+  required: List<Int> = [1, 2, 3, 5, 7]
+  expect best_rows(gapped, last_is_best, required, spare: 4) == [0, 1, 2, 3, 4, 5, 6, 7]
+  expect best_rows(gapped, last_is_best, [1, 2, 3], spare: 3) == [0, 1, 2, 3, 9]
+}

@@ -41,7 +41,7 @@ spec fn are_landings_for(landings: [Landing], problem: Problem, from: Int) -> Bo
 
 // Whether these are the right choices at this row, for each number of lines from 1.
 spec fn are_choices_for(choices: [Choice], problem: Problem, row: Int) -> Bool {
-  problem.is_on_path(row) or every i, choice in choices {
+  problem.is_required(row) or every i, choice in choices {
     choice.shows(true) == problem.is_worth_showing(row, i + 1, true)
       and choice.shows(false) == problem.is_worth_showing(row, i + 1, false)
   }

@@ -9,7 +9,7 @@ spec fn walk(problem: Problem, row: Int, left: Int, run_is_open: Bool) -> [Int] 
   decreases problem.depths.size - row
 
   if not 0 <= row < problem.depths.size { return [] }
-  if problem.is_on_path(row) { return [row] + walk(problem, row + 1, left, false) }
+  if problem.is_required(row) { return [row] + walk(problem, row + 1, left, false) }
   if problem.is_worth_showing(row, left, run_is_open) {
     return [row] + walk(problem, row + 1, left - 1, false)
   }
@@ -23,31 +23,31 @@ spec fn past_subtree(problem: Problem, row: Int) -> Int {
   tree.next_no_deeper(problem.depths, row + 1, problem.depths[row])
 }
 
-// Whether these rows include the path, and have their ancestors.
-spec fn extends(shown: [Int], depths: [Int], path: [Int]) -> Bool {
-  has_ancestors(depths, shown) and every row in path { shown.has(row) }
+// Whether these rows include the required ones, and have their ancestors.
+spec fn extends(shown: [Int], depths: [Int], required: [Int]) -> Bool {
+  has_ancestors(depths, shown) and every row in required { shown.has(row) }
 }
 
 spec fn is_candidate(problem: Problem, shown: [Int]) -> Bool {
-  problem.values.size == problem.depths.size and extends(shown, problem.depths, problem.path)
+  problem.values.size == problem.depths.size and extends(shown, problem.depths, problem.required)
 }
 
-// The lines that these rows take from `row` on, leaving out the path's.
+// The lines that these rows take from `row` on, leaving out the required rows' own.
 spec fn cost(problem: Problem, shown: [Int], row: Int) -> Int {
   claim result >= 0
   decreases problem.depths.size - row
 
   if row >= problem.depths.size { return 0 }
   takes_line = shown.has(row) or not layout.follows_hidden(shown, row)
-  Int(takes_line and not problem.is_on_path(row)) + cost(problem, shown, row + 1)
+  Int(takes_line and not problem.is_required(row)) + cost(problem, shown, row + 1)
 }
 
-// What these rows are worth from `row` on, leaving out the path.
+// What these rows are worth from `row` on, leaving out the required rows.
 spec fn gain(problem: Problem, shown: [Int], row: Int) -> Int {
   decreases problem.values.size - row
 
   if not 0 <= row < problem.values.size { return 0 }
-  counts = shown.has(row) and not problem.is_on_path(row)
+  counts = shown.has(row) and not problem.is_required(row)
   (if counts { problem.values[row] } else { 0 }) + gain(problem, shown, row + 1)
 }
 
@@ -71,7 +71,7 @@ proof fn none_gains_more(problem: Problem, rival: [Int], row: Int, left: Int) {
 
   if row < problem.depths.size {
     if rival.has(row) {
-      none_gains_more(problem, rival, row + 1, left - Int(not problem.is_on_path(row)))
+      none_gains_more(problem, rival, row + 1, left - Int(not problem.is_required(row)))
     } else {
       skip_subtree(problem, rival, row)
       spec rest = left - Int(not layout.follows_hidden(rival, row))
@@ -102,7 +102,7 @@ proof fn walk_gains_best(problem: Problem, shown: [Int], row: Int, left: Int, li
 
   if row < problem.depths.size {
     if shown.has(row) {
-      walk_gains_best(problem, shown, row + 1, left - Int(not problem.is_on_path(row)), limit)
+      walk_gains_best(problem, shown, row + 1, left - Int(not problem.is_required(row)), limit)
     } else {
       skip_subtree(problem, shown, row)
       spec rest = left - Int(not layout.follows_hidden(shown, row))
@@ -130,7 +130,7 @@ proof fn tie_goes_to_walk(
   decreases first - row
 
   if rival.has(row) {
-    spec rest = left - Int(not problem.is_on_path(row))
+    spec rest = left - Int(not problem.is_required(row))
     none_gains_more(problem, rival, row + 1, rest)
     if row < first {
       tie_goes_to_walk(problem, shown, rival, row + 1, rest, first)
@@ -145,33 +145,34 @@ proof fn tie_goes_to_walk(
   }
 }
 
-// Leaving out the path takes the same lines and value from every candidate.
-proof fn add_path_back(problem: Problem, shown: [Int], row: Int) {
-  require is_candidate(problem, shown) and tree.is_path(problem.depths, problem.path)
+// Leaving out the required rows takes the same lines and value from every candidate.
+proof fn add_required_back(problem: Problem, shown: [Int], row: Int) {
+  require is_candidate(problem, shown)
+  require tree.are_rows_in_order(problem.required, problem.depths.size)
   require 0 <= row <= problem.depths.size
   claim layout.lines_taken(shown, row, problem.depths.size)
-    == cost(problem, shown, row) + problem.path.count(on_path => on_path >= row)
+    == cost(problem, shown, row) + problem.required.count(each => each >= row)
   claim total(problem.values, shown, row)
-    == gain(problem, shown, row) + total(problem.values, problem.path, row)
+    == gain(problem, shown, row) + total(problem.values, problem.required, row)
   decreases problem.depths.size - row
 
   if row < problem.depths.size {
-    add_path_back(problem, shown, row + 1)
-    prove problem.path.has(row) == problem.is_on_path(row)
-    prove problem.path.count(on_path => on_path >= row)
-      == problem.path.count(on_path => on_path >= row + 1) + Int(problem.is_on_path(row))
+    add_required_back(problem, shown, row + 1)
+    prove problem.required.has(row) == problem.is_required(row)
+    prove problem.required.count(each => each >= row)
+      == problem.required.count(each => each >= row + 1) + Int(problem.is_required(row))
   }
 }
 
 proof fn walk_is_best(problem: Problem, shown: [Int], spare: Int) {
   spec size = problem.depths.size
-  spec budget = problem.path.size + spare
+  spec budget = problem.required.size + spare
 
   require is_candidate(problem, shown) and shown == walk(problem, 0, spare, false)
-  require tree.is_tree(problem.depths) and tree.is_path(problem.depths, problem.path)
+  require tree.is_tree(problem.depths) and tree.are_rows_in_order(problem.required, size)
   require search.are_within(problem.values, search.value_limit(size))
   require spare >= 0 and size * spare <= 1 << 56
-  require layout.lines_taken(problem.path, 0, size) <= budget
+  require layout.lines_taken(problem.required, 0, size) <= budget
 
   claim layout.lines_taken(shown, 0, size) <= budget
   claim every rival: List<Int> {
@@ -180,22 +181,22 @@ proof fn walk_is_best(problem: Problem, shown: [Int], spare: Int) {
     }
   }
 
-  // The path alone fits and gains nothing, so the best total is a real one.
-  prove is_candidate(problem, problem.path)
-  add_path_back(problem, problem.path, 0)
-  none_gains_more(problem, problem.path, 0, spare)
+  // The required alone fits and gains nothing, so the best total is a real one.
+  prove is_candidate(problem, problem.required)
+  add_required_back(problem, problem.required, 0)
+  none_gains_more(problem, problem.required, 0, spare)
   if size > 0 {
     walk_gains_best(problem, shown, 0, spare, search.value_limit(size))
   }
 
-  add_path_back(problem, shown, 0)
+  add_required_back(problem, shown, 0)
 
   prove every rival: List<Int> {
     if is_candidate(problem, rival) and layout.lines_taken(rival, 0, size) <= budget {
       wins(problem.values, shown, rival)
     }
   } by {
-    add_path_back(problem, rival, 0)
+    add_required_back(problem, rival, 0)
     none_gains_more(problem, rival, 0, spare)
     if gain(problem, rival, 0) == gain(problem, shown, 0) {
       prove every first in 0..size {
