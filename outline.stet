@@ -173,9 +173,16 @@ spec fn Viewport.worth(self, rows: [Row<Id>], chosen: [Int]) -> Int {
 }
 
 // Returns at most `budget` lines, from top to bottom. `focus` is the index of a row that has to be
-// among them if it and its ancestors fit. A refused call leaves the viewport as it was.
-pub fn Viewport.fold(edit self, rows: [Row<Id>], budget: Int, focus: Int? = none) -> List<Line>
-    fails Refusal {
+// among them if it and its ancestors fit. With `show_neighbors`, so do the row just after it and
+// then the row just before it, if they fit with a line for every summary. A refused call leaves the
+// viewport as it was.
+pub fn Viewport.fold(
+  edit self,
+  rows: [Row<Id>],
+  budget: Int,
+  focus: Int? = none,
+  show_neighbors: Bool = false,
+) -> List<Line> fails Refusal {
   spec tree_depths = rows.map(row => row.depth)
   spec before = old self
 
@@ -378,7 +385,7 @@ pub fn Viewport.fold(edit self, rows: [Row<Id>], budget: Int, focus: Int? = none
 
   // The choice is made in the tree that the claims speak of.
   prove listing.depths == listed_depths and focus_position == listed_focus
-  shown = selection.choose_rows(listing.depths, values, budget, focus_position)
+  shown = selection.choose_rows(listing.depths, values, budget, focus_position, show_neighbors)
   prove every rival: List<Int> {
     if size > budget { ranks_alike(self, listed, values, rival, shown) }
   } by {

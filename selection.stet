@@ -53,7 +53,13 @@ pub spec fn wins(values: [Value], shown: [Int], rival: [Int]) -> Bool {
 }
 
 // Returns the indexes of the rows to show, in ascending order.
-pub fn choose_rows(depths: [Int], values: [Value], budget: Int, focus: Int?) -> List<Int> {
+pub fn choose_rows(
+  depths: [Int],
+  values: [Value],
+  budget: Int,
+  focus: Int?,
+  show_neighbors: Bool = false,
+) -> List<Int> {
   require values.size == depths.size, budget >= 0
   proved require tree.is_tree(depths)
   proved require search.are_within(values, search.value_limit(depths.size))
@@ -87,6 +93,9 @@ pub fn choose_rows(depths: [Int], values: [Value], budget: Int, focus: Int?) -> 
   spare = budget - path.size
   shown = if layout.lines_needed(path, depths.size) > budget {
     best_crowded_rows(depths, values, path, spare)
+  } else if show_neighbors and not path.is_empty() {
+    required = with_neighbors(depths, path, budget)
+    best_rows(depths, values, required, budget - required.size)
   } else {
     best_rows(depths, values, path, spare)
   }
@@ -101,6 +110,25 @@ pub fn choose_rows(depths: [Int], values: [Value], budget: Int, focus: Int?) -> 
   }
 
   shown
+}
+
+// Adds to the focus's path the neighbors that there's room for, with their ancestors.
+fn with_neighbors(depths: [Int], path: [Int], budget: Int) -> List<Int> {
+  proved require tree.is_tree(depths) and tree.is_path(depths, path) and path.size > 0
+
+  focus = path[path.size - 1]
+
+  // A row's ancestors are all on the path to the row just above it. So the row after the focus
+  // brings no others with it, and the path to the row before has all of the focus's.
+  keeps_after =
+    focus + 1 < depths.size and layout.lines_needed(path + [focus + 1], depths.size) <= budget
+  after: List<Int> = if keeps_after { [focus + 1] } else { [] }
+  if focus > 0 {
+    with_before = tree.path_to(depths, focus - 1) + [focus] + after
+    if layout.lines_needed(with_before, depths.size) <= budget { return with_before }
+  }
+
+  path + after
 }
 
 // Chooses the rows when the path leaves no room for all of its own summaries. Another row never
