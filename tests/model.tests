@@ -5,7 +5,7 @@
 import outline { Line, Row, Viewport, hidden_hits }
 import random
 
-data Frame { rows: List<Row<Int>>, budget: Int, focus: Int? }
+data Frame { rows: List<Row<Int>>, budget: Int, focus: Int?, show_neighbors: Bool = false }
 
 // What a viewport brings to a frame: its bonus, and the ids of the rows that it showed last.
 data History { bonus: Int, ids: List<Int> = [] }
@@ -129,15 +129,44 @@ fn has_open_ancestors(rows: [Row<Int>], is_shown: [Bool]) -> Bool {
   true
 }
 
+// The neighbors that the frame asks for, in the order that they get room.
+fn wanted_neighbors(frame: Frame) -> List<Int> {
+  focus = frame.focus else return []
+  if not frame.show_neighbors or not required_rows(frame)[focus] { return [] }
+
+  is_reachable = reachable_rows(frame.rows)
+  var neighbors = List<Int>()
+  if is_reachable[focus + 1..].find(true) is some(gap) { neighbors.push(focus + 1 + gap) }
+  if is_reachable[..focus].find_last_where(it => it) is some(before) { neighbors.push(before) }
+  neighbors
+}
+
+// Marks the required rows, and each neighbor that there's room for, with its ancestors.
+fn required_with_neighbors(frame: Frame) -> List<Bool> {
+  var is_required = required_rows(frame)
+  for neighbor in wanted_neighbors(frame) {
+    var more = is_required, next = some(neighbor)
+    while next is some(index) {
+      more[index] = true
+      next = parent_of(frame.rows, index)
+    }
+
+    if plain_lines(frame.rows, more).size <= frame.budget { is_required = more }
+  }
+
+  is_required
+}
+
 // Of the sets of rows that keep the rules and leave the fewest summaries without a line, the most
-// valuable.
+// valuable. If every summary has a line, having each neighbor in turn comes before any value.
 fn best_set(frame: Frame, history: History) -> List<Bool> {
   size = frame.rows.size
   is_reachable = reachable_rows(frame.rows)
   if is_reachable.count(it => it) <= frame.budget { return is_reachable }
 
   is_required = required_rows(frame)
-  var best = List<Bool>(), best_rank = (Int.min_value(), (0, 0))
+  neighbors = wanted_neighbors(frame)
+  var best = List<Bool>(), best_rank = (Int.min_value(), List<Bool>(), (0, 0))
 
   // The first row is the top bit, so of equal sets, the one with the earlier rows comes last.
   for bits in 0..1 << size {
@@ -154,7 +183,8 @@ fn best_set(frame: Frame, history: History) -> List<Bool> {
     if has_required
         and is_shown.count(it => it) <= frame.budget
         and has_open_ancestors(frame.rows, is_shown) {
-      rank = (min(frame.budget - plain_lines(frame.rows, is_shown).size, 0), merit)
+      spare = frame.budget - plain_lines(frame.rows, is_shown).size
+      rank = (min(spare, 0), neighbors.map(index => spare >= 0 and is_shown[index]), merit)
       if rank >= best_rank {
         best = is_shown
         best_rank = rank
@@ -176,7 +206,7 @@ fn best_set_by_jumps(frame: Frame, history: History) -> List<Bool>? {
   is_reachable = reachable_rows(frame.rows)
   if is_reachable.count(it => it) <= frame.budget { return is_reachable }
 
-  is_required = required_rows(frame)
+  is_required = required_with_neighbors(frame)
   parents = List.filled_by(size, index => parent_of(frame.rows, index) else -1)
   merits = frame.rows.map(row => with_row((0, 0), row, history))
 
@@ -301,15 +331,26 @@ test "every small tree gets the best fold, for every budget and focus" {
   set_time_limit(120s)
 
   size = each(1..=7)
+  show_neighbors = each(false, true)
   var rng = random.new(size)
   for shape in all_shapes(size) {
     for budget in 1..=size {
       for focus in 0..=size {
         scores = List.filled_by(size, _ => rng.between(-2, 6))
         rows = List.filled_by(size, id => Row { id, depth: shape[id], score: scores[id] })
-        frame = Frame { rows, budget, focus: if focus < size { focus } else { none } }
+        frame = Frame {
+          rows,
+          budget,
+          focus: if focus < size { focus } else { none },
+          show_neighbors,
+        }
+
         var viewport = Viewport<Int>.new(bonus: 3)
-        expect_best(frame, History { bonus: 3 }, viewport.fold(rows, budget, frame.focus))
+        expect_best(
+          frame,
+          History { bonus: 3 },
+          viewport.fold(rows, budget, frame.focus, show_neighbors),
+        )
       }
     }
   }
@@ -319,6 +360,7 @@ test "every small tree gets the best fold, whichever rows are closed" {
   set_time_limit(120s)
 
   size = each(1..=5)
+  show_neighbors = each(false, true)
   var rng = random.new(size)
   for shape in all_shapes(size) {
     for marks in 0..1 << size {
@@ -333,9 +375,19 @@ test "every small tree gets the best fold, whichever rows are closed" {
             }
           })
 
-          frame = Frame { rows, budget, focus: if focus < size { focus } else { none } }
+          frame = Frame {
+            rows,
+            budget,
+            focus: if focus < size { focus } else { none },
+            show_neighbors,
+          }
+
           var viewport = Viewport<Int>.new(bonus: 3)
-          expect_best(frame, History { bonus: 3 }, viewport.fold(rows, budget, frame.focus))
+          expect_best(
+            frame,
+            History { bonus: 3 },
+            viewport.fold(rows, budget, frame.focus, show_neighbors),
+          )
         }
       }
     }
@@ -449,6 +501,37 @@ test "each frame gets the best fold as rows close and open, and holds still" (
       expect_best(frame, history, lines)
       expect viewport.fold(frame.rows, frame.budget, frame.focus) == lines
       history.ids = lines.filter_map(line => line.shown_row()).map(index => frame.rows[index].id)
+    }
+  }
+}
+
+test "each frame gets the best fold as the focus walks and asks for neighbors, and holds still" (
+  seed: Int,
+  bonus: u8,
+) {
+  set_time_limit(120s)
+
+  var rng = random.new(seed)
+  var history = History { bonus: if rng.chance(0.5) { bonus % 4 } else { bonus } }
+  var viewport = Viewport<Int>.new(history.bonus)
+  for size in [7, 8, 20, 20, 100] {
+    var frame = if rng.chance(0.4) {
+      // These budgets are on both sides of the one that makes room for the neighbors.
+      tight = crowded_frame(edit rng, min(size / 2, 30))
+      height = plain_lines(tight.rows, required_rows(tight)).size
+      Frame { ..tight, budget: height + rng.between(-1, 2) }
+    } else {
+      random_frame(edit rng, size, scores_from: -3)
+    }
+
+    if rng.chance(0.5) { frame = with_closed_rows(edit rng, frame) }
+    for _ in 0..3 {
+      frame.show_neighbors = rng.chance(0.8)
+      lines = viewport.fold(frame.rows, frame.budget, frame.focus, frame.show_neighbors)
+      expect_best(frame, history, lines)
+      expect viewport.fold(frame.rows, frame.budget, frame.focus, frame.show_neighbors) == lines
+      history.ids = lines.filter_map(line => line.shown_row()).map(index => frame.rows[index].id)
+      frame.focus = frame.focus.map(index => (index + 1) % frame.rows.size)
     }
   }
 }
