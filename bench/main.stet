@@ -28,14 +28,17 @@ fn closed_chain(size: Size) -> List<Row<Int>> {
 
 fn time_fold(rows: [Row<Int>], budget: Int, frames: Int) {
   size = rows.size
-  var viewport = Viewport<Int>.new(bonus: 50), line_count = 0
-  start = Clock.monotonic()
-  for frame in 0..frames {
-    line_count = viewport.fold(rows, budget, size / 2 + frame).size
-  }
+  for show_neighbors in [false, true] {
+    var viewport = Viewport<Int>.new(bonus: 50), line_count = 0
+    start = Clock.monotonic()
+    for frame in 0..frames {
+      line_count = viewport.fold(rows, budget, size / 2 + frame, show_neighbors).size
+    }
 
-  each_fold = (Clock.monotonic() - start) / frames
-  Console.print("{size.with_commas()} rows into {line_count} lines: {each_fold}")
+    each_fold = (Clock.monotonic() - start) / frames
+    kind = if show_neighbors { ", with neighbors" } else { "" }
+    Console.print("{size.with_commas()} rows into {line_count} lines{kind}: {each_fold}")
+  }
 }
 
 fn main() {

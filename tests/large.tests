@@ -94,3 +94,30 @@ test "a chain of closed rows is opened just as far as the focus" {
   expect lines[size / 2 - 1..]
     == [:row(size / 2 - 1, size / 2 - 1), :closed(size / 2, size / 2, size / 2 - 1, 0, 0)]
 }
+
+test "the focus's neighbors are shown among a million roots" {
+  set_time_limit(120s)
+
+  rows = List.filled_by(1_000_000, id => Row { id, depth: 0 })
+  var viewport = Viewport<Int>.new(bonus: 5)
+  expect viewport.fold(rows, 5, focus: 500_000, show_neighbors: true) == [
+    :summary(0, 499_999, 0),
+    :row(499_999, 0),
+    :row(500_000, 0),
+    :row(500_001, 0),
+    :summary(500_002, 499_998, 0),
+  ]
+}
+
+test "a very deep row before the focus is shown just if its path fits too" {
+  // A chain is followed by four roots, and the focus is on the first of those.
+  rows =
+    List.filled_by(size + 4, id => Row { id, depth: if id < size { id } else { 0 }, score: -1 })
+  var viewport = Viewport<Int>.new(bonus: 1)
+  expect viewport.fold(rows, 20, focus: size, show_neighbors: true)
+    == [:summary(0, size, 0), :row(size, 0), :row(size + 1, 0), :summary(size + 2, 2, 0)]
+
+  lines = viewport.fold(rows, size + 3, focus: size, show_neighbors: true)
+  expect lines[size - 1..]
+    == [:row(size - 1, size - 1), :row(size, 0), :row(size + 1, 0), :summary(size + 2, 2, 0)]
+}
