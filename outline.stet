@@ -192,6 +192,7 @@ pub fn Viewport.fold(
   spec listed = listed_rows(rows, closing)
   spec listed_depths = listed.map(row => row.depth)
   spec listed_focus = closing.position_of(fitting_focus(rows, budget, focus))
+  spec neighbors = selection.kept_neighbors(listed_depths, budget, listed_focus, show_neighbors)
 
   // Only bad input is refused.
   claim succeeds
@@ -266,14 +267,27 @@ pub fn Viewport.fold(
   claim if succeeds {
     chosen = chosen_in(result, closing)
     crowding = layout.crowding(chosen, listed.size, budget)
-    selection.is_allowed(chosen, listed_depths, budget, listed_focus, crowding)
+    selection.is_allowed(chosen, listed_depths, budget, listed_focus, neighbors, crowding)
   }
 
   // Lines are only crowded if every choice would leave at least as many summaries without a line.
   claim if succeeds and layout.is_crowded(result) {
     crowding = layout.crowding(chosen_in(result, closing), listed.size, budget)
     every rival: List<Int> {
-      not selection.is_allowed(rival, listed_depths, budget, listed_focus, crowding - 1)
+      not selection.is_allowed(rival, listed_depths, budget, listed_focus, [], crowding - 1)
+    }
+  }
+
+  // No summary is crowded to make room for a neighbor.
+  claim if succeeds and layout.is_crowded(result) { neighbors.is_empty() }
+
+  // A neighbor that's asked for is shown if any choice with a line for every summary has it. The
+  // row before the focus only gives way to the row after.
+  claim if succeeds and show_neighbors and listed_focus is some(position) {
+    every rival: List<Int> {
+      if selection.is_allowed(rival, listed_depths, budget, listed_focus, [], 0) {
+        selection.matches_neighbors(chosen_in(result, closing), rival, position, listed.size)
+      }
     }
   }
 
@@ -282,7 +296,7 @@ pub fn Viewport.fold(
     chosen = chosen_in(result, closing)
     crowding = layout.crowding(chosen, listed.size, budget)
     every rival: List<Int> {
-      if selection.is_allowed(rival, listed_depths, budget, listed_focus, crowding) {
+      if selection.is_allowed(rival, listed_depths, budget, listed_focus, neighbors, crowding) {
         before.worth(listed, rival) <= before.worth(listed, chosen)
           and if before.kept(listed, rival) > before.kept(listed, chosen) {
             before.worth(listed, rival) < before.worth(listed, chosen)
@@ -296,7 +310,7 @@ pub fn Viewport.fold(
     chosen = chosen_in(result, closing)
     crowding = layout.crowding(chosen, listed.size, budget)
     every rival: List<Int> {
-      if selection.is_allowed(rival, listed_depths, budget, listed_focus, crowding)
+      if selection.is_allowed(rival, listed_depths, budget, listed_focus, neighbors, crowding)
           and before.worth(listed, rival) == before.worth(listed, chosen)
           and before.kept(listed, rival) == before.kept(listed, chosen) {
         selection.is_earliest(chosen, rival, listed.size)
@@ -312,7 +326,7 @@ pub fn Viewport.fold(
     every same: List<Int> {
       dropped = before.bonuses(listed, same) - before.bonuses(listed, chosen)
       if before.showed(listed, same)
-          and selection.is_allowed(same, listed_depths, budget, listed_focus, crowding) {
+          and selection.is_allowed(same, listed_depths, budget, listed_focus, neighbors, crowding) {
         (every index in 0..listed.size {
           if same.has(index) { chosen.has(index) }
         }) or total_score(listed, chosen) > total_score(listed, same) + before.bonus * dropped
@@ -326,7 +340,7 @@ pub fn Viewport.fold(
     chosen = chosen_in(result, closing)
     crowding = layout.crowding(chosen, listed.size, budget)
     every rival: List<Int> {
-      if selection.is_allowed(rival, listed_depths, budget, listed_focus, crowding) {
+      if selection.is_allowed(rival, listed_depths, budget, listed_focus, neighbors, crowding) {
         total_score(listed, rival) <= total_score(listed, chosen)
       }
     }
@@ -404,7 +418,9 @@ pub fn Viewport.fold(
     layout.lines_taken(shown, 0, listed.size) >= budget
   } by {
     if layout.lines_taken(shown, 0, listed.size) <= budget {
-      selection.best_rows_fill_the_budget(listing.depths, values, budget, focus_position, shown)
+      selection.best_rows_fill_the_budget(
+        listing.depths, values, budget, focus_position, neighbors, shown,
+      )
     }
   }
 
@@ -413,9 +429,13 @@ pub fn Viewport.fold(
   } by {
     if listed.size > budget {
       selection.summarized_row_is_a_loss(
-        listing.depths, values, budget, focus_position, shown, index,
+        listing.depths, values, budget, focus_position, neighbors, shown, index,
       )
     }
+  }
+
+  proof if show_neighbors and listed_focus is some(position) {
+    selection.no_rival_has_more_neighbors(listed_depths, budget, position, shown)
   }
 
   @shown = ids_at(rows, listing, shown)

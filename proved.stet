@@ -11,13 +11,14 @@ pub fn holds_still(
   rows: [Row<Text>],
   budget: Int,
   focus: Int?,
+  show_neighbors: Bool,
 ) -> Bool fails Refusal {
   claim if succeeds and rows.all_distinct(row => row.id) { result }
 
   spec before = viewport
-  first = viewport.fold(rows, budget, focus)
+  first = viewport.fold(rows, budget, focus, show_neighbors)
   spec after = viewport
-  second = viewport.fold(rows, budget, focus)
+  second = viewport.fold(rows, budget, focus, show_neighbors)
 
   spec closing = outline.closing_for(rows, budget, focus)
   spec listed = outline.listed_rows(rows, closing)

@@ -1,6 +1,6 @@
 // Chooses the rows to show.
 
-part proofs/selection, proofs/crowded
+part proofs/selection, proofs/crowded, proofs/neighbors
 
 import ./layout
 import ./search { Plan, Problem, Value }
@@ -14,19 +14,53 @@ pub spec fn has_ancestors(depths: [Int], shown: [Int]) -> Bool {
   }
 }
 
-// Whether these rows have their ancestors, include a focus whose path fits, and fit the budget with
-// a line for each row, and for all but `crowding` of the summaries.
+// The lines that the rows from `first` to `last` take, with their ancestors and every summary.
+spec fn span_lines(depths: [Int], first: Int, last: Int) -> Int {
+  shown = range_list(0, depths.size).filter(row => tree.leads_to_span(depths, row, first, last))
+  layout.lines_taken(shown, 0, depths.size)
+}
+
+// The focus's neighbors that there's room for. The row after it is tried first.
+pub spec fn kept_neighbors(depths: [Int], budget: Int, focus: Int?, show_neighbors: Bool) -> [Int] {
+  opaque
+
+  claim every neighbor in result {
+    show_neighbors
+      and 0 <= neighbor < depths.size
+      and (focus == neighbor - 1 or focus == neighbor + 1)
+  }
+
+  row = focus else return []
+  if not (show_neighbors and 0 <= row < depths.size and depths[row] < budget) { return [] }
+  keeps_after = row + 1 < depths.size and span_lines(depths, row, row + 1) <= budget
+  keeps_before = row > 0 and span_lines(depths, row - 1, row + Int(keeps_after)) <= budget
+  (if keeps_before { [row - 1] } else { [] }) + (if keeps_after { [row + 1] } else { [] })
+}
+
+// Whether these rows have the row after the focus if the rival does, and the row before it if the
+// rival has that without giving up the row after.
+pub spec fn matches_neighbors(shown: [Int], rival: [Int], focus: Int, size: Int) -> Bool {
+  (if focus + 1 < size and rival.has(focus + 1) { shown.has(focus + 1) })
+    and if focus > 0 and rival.has(focus - 1) {
+      shown.has(focus - 1) or (shown.has(focus + 1) and not rival.has(focus + 1))
+    }
+}
+
+// Whether these rows have their ancestors, include a focus whose path fits and these neighbors, and
+// fit the budget with a line for each row, and for all but `crowding` of the summaries.
 pub spec fn is_allowed(
   shown: [Int],
   depths: [Int],
   budget: Int,
   focus: Int?,
+  neighbors: [Int],
   crowding: Int,
 ) -> Bool {
   has_ancestors(depths, shown)
     and (if focus is some(row) and 0 <= row < depths.size and depths[row] < budget {
       shown.has(row)
     })
+    and (every row in neighbors { shown.has(row) })
     and layout.count_shown(shown, 0, depths.size) <= budget
     and layout.lines_taken(shown, 0, depths.size) <= budget + crowding
 }
@@ -60,6 +94,8 @@ pub fn choose_rows(
   focus: Int?,
   show_neighbors: Bool = false,
 ) -> List<Int> {
+  spec neighbors = kept_neighbors(depths, budget, focus, show_neighbors)
+
   require values.size == depths.size, budget >= 0
   proved require tree.is_tree(depths)
   proved require search.are_within(values, search.value_limit(depths.size))
@@ -74,10 +110,17 @@ pub fn choose_rows(
 
   claim if depths.size > budget {
     crowding = layout.crowding(result, depths.size, budget)
-    is_allowed(result, depths, budget, focus, crowding) and every rival: List<Int> {
-      if is_allowed(rival, depths, budget, focus, crowding) {
-        layout.crowding(rival, depths.size, budget) == crowding and wins(values, result, rival)
+    is_allowed(result, depths, budget, focus, neighbors, crowding) and every rival: List<Int> {
+      if is_allowed(rival, depths, budget, focus, neighbors, crowding) {
+        wins(values, result, rival)
       }
+    }
+  }
+
+  claim if layout.crowding(result, depths.size, budget) > 0 {
+    crowding = layout.crowding(result, depths.size, budget)
+    neighbors.is_empty() and every rival: List<Int> {
+      not is_allowed(rival, depths, budget, focus, [], crowding - 1)
     }
   }
 
@@ -87,14 +130,16 @@ pub fn choose_rows(
 
   // Every allowed choice is the path with some more rows.
   prove every rival: List<Int>, crowding: Int {
-    if is_allowed(rival, depths, budget, focus, crowding) { extends(rival, depths, path) }
+    if is_allowed(rival, depths, budget, focus, [], crowding) { extends(rival, depths, path) }
   }
 
   spare = budget - path.size
   shown = if layout.lines_needed(path, depths.size) > budget {
+    proof crowded_path_keeps_no_neighbors(depths, path, budget, focus, show_neighbors)
     best_crowded_rows(depths, values, path, spare)
   } else if show_neighbors and not path.is_empty() {
     required = with_neighbors(depths, path, budget)
+    proof count_is_size(required, depths.size)
     best_rows(depths, values, required, budget - required.size)
   } else {
     best_rows(depths, values, path, spare)
@@ -115,8 +160,21 @@ pub fn choose_rows(
 // Adds to the focus's path the neighbors that there's room for, with their ancestors.
 fn with_neighbors(depths: [Int], path: [Int], budget: Int) -> List<Int> {
   proved require tree.is_tree(depths) and tree.is_path(depths, path) and path.size > 0
+  proved require layout.lines_taken(path, 0, depths.size) <= budget
+
+  spec neighbors = kept_neighbors(depths, budget, path[path.size - 1], true)
+  claim tree.are_rows_in_order(result, depths.size)
+  claim layout.lines_taken(result, 0, depths.size) <= budget
+  claim extends(result, depths, path) and extends(result, depths, neighbors)
+  claim every rival: List<Int> {
+    if extends(rival, depths, path) and extends(rival, depths, neighbors) {
+      extends(rival, depths, result)
+    }
+  }
 
   focus = path[path.size - 1]
+  proof path_is_a_span(depths, path)
+  proof if focus + 1 < depths.size { span_grows(depths, path, focus, focus) }
 
   // A row's ancestors are all on the path to the row just above it. So the row after the focus
   // brings no others with it, and the path to the row before has all of the focus's.
@@ -124,7 +182,12 @@ fn with_neighbors(depths: [Int], path: [Int], budget: Int) -> List<Int> {
     focus + 1 < depths.size and layout.lines_needed(path + [focus + 1], depths.size) <= budget
   after: List<Int> = if keeps_after { [focus + 1] } else { [] }
   if focus > 0 {
-    with_before = tree.path_to(depths, focus - 1) + [focus] + after
+    before = tree.path_to(depths, focus - 1)
+    proof path_is_a_span(depths, before)
+    proof span_grows(depths, before, focus - 1, focus - 1)
+    proof if keeps_after { span_grows(depths, before + [focus], focus - 1, focus) }
+
+    with_before = before + [focus] + after
     if layout.lines_needed(with_before, depths.size) <= budget { return with_before }
   }
 

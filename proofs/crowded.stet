@@ -244,6 +244,7 @@ pub proof fn summarized_row_is_a_loss(
   values: [Value],
   budget: Int,
   focus: Int?,
+  neighbors: [Int],
   shown: [Int],
   row: Int,
 ) {
@@ -253,9 +254,10 @@ pub proof fn summarized_row_is_a_loss(
   // The limit is that of any list in code. It makes `more`, below, one of the rivals.
   require values.size == size <= 1 << 48
   require tree.are_rows_in_order(shown, size) and shown.size < budget
-  require layout.is_lone(shown, size, row) and is_allowed(shown, depths, budget, focus, crowding)
+  require layout.is_lone(shown, size, row)
+    and is_allowed(shown, depths, budget, focus, neighbors, crowding)
   require every rival: List<Int> {
-    if is_allowed(rival, depths, budget, focus, crowding) { wins(values, shown, rival) }
+    if is_allowed(rival, depths, budget, focus, neighbors, crowding) { wins(values, shown, rival) }
   }
 
   claim values[row] < 0

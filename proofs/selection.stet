@@ -170,6 +170,7 @@ proof fn walk_is_best(problem: Problem, shown: [Int], spare: Int) {
 
   require is_candidate(problem, shown) and shown == walk(problem, 0, spare, false)
   require tree.is_tree(problem.depths) and tree.are_rows_in_order(problem.required, size)
+  require has_ancestors(problem.depths, problem.required)
   require search.are_within(problem.values, search.value_limit(size))
   require spare >= 0 and size * spare <= 1 << 56
   require layout.lines_taken(problem.required, 0, size) <= budget
@@ -216,15 +217,17 @@ pub proof fn best_rows_fill_the_budget(
   values: [Value],
   budget: Int,
   focus: Int?,
+  neighbors: [Int],
   shown: [Int],
 ) {
   spec size = depths.size
 
   require values.size == size and shown.size <= budget < size <= 1 << 48
-  require tree.are_rows_in_order(shown, size) and is_allowed(shown, depths, budget, focus, 0)
+  require tree.are_rows_in_order(shown, size)
+    and is_allowed(shown, depths, budget, focus, neighbors, 0)
   require every value in values { value >= 0 }
   require every rival: List<Int> {
-    if is_allowed(rival, depths, budget, focus, 0) { wins(values, shown, rival) }
+    if is_allowed(rival, depths, budget, focus, neighbors, 0) { wins(values, shown, rival) }
   }
 
   claim layout.lines_taken(shown, 0, size) == budget
@@ -239,6 +242,6 @@ pub proof fn best_rows_fill_the_budget(
 
     prove total(values, more, 0) >= total(values, shown, 0)
     prove not wins(values, shown, more)
-    prove not is_allowed(more, depths, budget, focus, 0)
+    prove not is_allowed(more, depths, budget, focus, neighbors, 0)
   }
 }
