@@ -281,14 +281,14 @@ pub fn Viewport.fold(
   // No summary is crowded to make room for a neighbor.
   claim if succeeds and layout.is_crowded(result) { neighbors.is_empty() }
 
-  // A neighbor that's asked for is shown if any choice with a line for every summary has it. The
-  // row before the focus only gives way to the row after.
-  claim if succeeds and show_neighbors and listed_focus is some(position) {
-    every rival: List<Int> {
-      if selection.is_allowed(rival, listed_depths, budget, listed_focus, [], 0) {
-        selection.matches_neighbors(chosen_in(result, closing), rival, position, listed.size)
-      }
-    }
+  // Each neighbor that's asked for is shown if there's room for it, whatever the rows are worth.
+  claim if succeeds and show_neighbors {
+    selection.has_neighbors_that_fit(
+      chosen_in(result, closing),
+      listed_depths,
+      budget,
+      listed_focus,
+    )
   }
 
   // No other choice is worth more, and one that keeps more of the last fold's rows is worth less.
@@ -434,15 +434,18 @@ pub fn Viewport.fold(
     }
   }
 
-  proof if show_neighbors and listed_focus is some(position) {
-    selection.no_rival_has_more_neighbors(listed_depths, budget, position, shown)
-  }
-
   @shown = ids_at(rows, listing, shown)
   lines = layout.lay_out(listing, shown, budget)
 
   // This carries what's known about the chosen rows over to the lines.
   proof lines_show_the_choice(closing, listing.depths, shown, lines)
+  proof selection.neighbors_that_fit_are_kept(
+    listed_depths,
+    budget,
+    listed_focus,
+    show_neighbors,
+    chosen_in(lines, closing),
+  )
 
   // Without this, each importer would need a long search, for its own type of id.
   proof only_the_focus_opens_rows(rows, budget, focus, lines)

@@ -1,6 +1,7 @@
 // Rules that compare one fold with another. This file is only here for its proofs, and the
 // package's users can't import it.
 
+import ./layout
 import ./listing
 import ./outline { Refusal, Row, Viewport }
 import ./tree
@@ -24,6 +25,15 @@ pub fn holds_still(
   spec listed = outline.listed_rows(rows, closing)
   spec first_rows = outline.chosen_in(first, closing)
   spec second_rows = outline.chosen_in(second, closing)
+
+  // Each choice is a list that code can hold, so it's among the rivals in the other fold's claims.
+  prove first_rows.size <= first.size and second_rows.size <= second.size
+  prove listed.size <= rows.size
+  prove every row in first_rows { 0 <= row < rows.size }
+  prove every row in second_rows { 0 <= row < rows.size }
+  prove layout.crowding(first_rows, listed.size, budget)
+    == layout.crowding(second_rows, listed.size, budget)
+
   prove if rows.all_distinct(row => row.id) { first_rows == second_rows } by {
     if listed.size > budget {
       outline.listed_rows_are_remembered(after, rows, closing, first)

@@ -37,13 +37,22 @@ pub spec fn kept_neighbors(depths: [Int], budget: Int, focus: Int?, show_neighbo
   (if keeps_before { [row - 1] } else { [] }) + (if keeps_after { [row + 1] } else { [] })
 }
 
-// Whether these rows have the row after the focus if the rival does, and the row before it if the
-// rival has that without giving up the row after.
-pub spec fn matches_neighbors(shown: [Int], rival: [Int], focus: Int, size: Int) -> Bool {
-  (if focus + 1 < size and rival.has(focus + 1) { shown.has(focus + 1) })
-    and if focus > 0 and rival.has(focus - 1) {
-      shown.has(focus - 1) or (shown.has(focus + 1) and not rival.has(focus + 1))
+// Whether these rows have each of the focus's neighbors that any choice has, if it has a line for
+// every summary. The row before only gives way to the row after.
+pub spec fn has_neighbors_that_fit(shown: [Int], depths: [Int], budget: Int, focus: Int?) -> Bool {
+  opaque
+
+  row = focus else return true
+  every rival: List<Int> {
+    if 0 <= row < depths.size
+        and depths[row] < budget
+        and is_allowed(rival, depths, budget, focus, [], 0) {
+      (if row + 1 < depths.size and rival.has(row + 1) { shown.has(row + 1) })
+        and if row > 0 and rival.has(row - 1) {
+          shown.has(row - 1) or (shown.has(row + 1) and not rival.has(row + 1))
+        }
     }
+  }
 }
 
 // Whether these rows have their ancestors, include a focus whose path fits and these neighbors, and
@@ -104,6 +113,7 @@ pub fn choose_rows(
   claim tree.are_rows_in_order(result, depths.size)
   claim has_ancestors(depths, result)
   claim if focus is some(row) and depths[row] < budget { result.has(row) }
+  claim every row in neighbors { result.has(row) }
   claim if depths.size <= budget {
     every row in 0..depths.size { result.has(row) }
   }
@@ -124,7 +134,13 @@ pub fn choose_rows(
     }
   }
 
-  if depths.size <= budget { return List.filled_by(depths.size, row => row) }
+  if depths.size <= budget {
+    all = List.filled_by(depths.size, row => row)
+
+    // This spares each importer a long search.
+    prove every row in 0..depths.size { all[row] == row and all.has(row) }
+    return all
+  }
 
   path = if focus is some(row) and depths[row] < budget { tree.path_to(depths, row) } else { [] }
 
@@ -138,10 +154,11 @@ pub fn choose_rows(
     proof crowded_path_keeps_no_neighbors(depths, path, budget, focus, show_neighbors)
     best_crowded_rows(depths, values, path, spare)
   } else if show_neighbors and not path.is_empty() {
+    prove neighbors == kept_neighbors(depths, budget, path[path.size - 1], true)
     required = with_neighbors(depths, path, budget)
-    proof count_is_size(required, depths.size)
     best_rows(depths, values, required, budget - required.size)
   } else {
+    prove neighbors.is_empty() by { unfold kept_neighbors(depths, budget, focus, show_neighbors) }
     best_rows(depths, values, path, spare)
   }
 
@@ -159,12 +176,12 @@ pub fn choose_rows(
 
 // Adds to the focus's path the neighbors that there's room for, with their ancestors.
 fn with_neighbors(depths: [Int], path: [Int], budget: Int) -> List<Int> {
-  proved require tree.is_tree(depths) and tree.is_path(depths, path) and path.size > 0
+  proved require tree.is_tree(depths) and tree.is_path(depths, path) and 0 < path.size <= budget
   proved require layout.lines_taken(path, 0, depths.size) <= budget
 
   spec neighbors = kept_neighbors(depths, budget, path[path.size - 1], true)
   claim tree.are_rows_in_order(result, depths.size)
-  claim layout.lines_taken(result, 0, depths.size) <= budget
+  claim result.size <= budget and layout.lines_taken(result, 0, depths.size) <= budget
   claim extends(result, depths, path) and extends(result, depths, neighbors)
   claim every rival: List<Int> {
     if extends(rival, depths, path) and extends(rival, depths, neighbors) {
@@ -173,6 +190,7 @@ fn with_neighbors(depths: [Int], path: [Int], budget: Int) -> List<Int> {
   }
 
   focus = path[path.size - 1]
+  proof which_neighbors_are_kept(depths, budget, focus)
   proof path_is_a_span(depths, path)
   proof if focus + 1 < depths.size { span_grows(depths, path, focus, focus) }
 
@@ -188,9 +206,13 @@ fn with_neighbors(depths: [Int], path: [Int], budget: Int) -> List<Int> {
     proof if keeps_after { span_grows(depths, before + [focus], focus - 1, focus) }
 
     with_before = before + [focus] + after
-    if layout.lines_needed(with_before, depths.size) <= budget { return with_before }
+    if layout.lines_needed(with_before, depths.size) <= budget {
+      proof span_adds_neighbors(depths, path, neighbors, with_before, focus)
+      return with_before
+    }
   }
 
+  proof span_adds_neighbors(depths, path, neighbors, path + after, focus)
   path + after
 }
 

@@ -38,11 +38,20 @@ proof fn compare_with_span(depths: [Int], shown: [Int], first: Int, last: Int) {
   if every row in shown { span.has(row) } { lone_rows_take_no_line(shown, span, size, size) }
 }
 
+proof fn span_has_ancestors(depths: [Int], shown: [Int], first: Int, last: Int) {
+  require is_span(depths, shown, first, last)
+  claim has_ancestors(depths, shown)
+
+  prove every row in shown {
+    shown.has(row) and tree.leads_to_span(depths, row, first, last)
+  }
+}
+
 proof fn path_is_a_span(depths: [Int], path: [Int]) {
   require tree.is_tree(depths) and tree.is_path(depths, path) and path.size > 0
 
   spec row = path[path.size - 1]
-  claim is_span(depths, path, row, row) and has_ancestors(depths, path)
+  claim is_span(depths, path, row, row)
 
   // A row has only one ancestor at each depth.
   prove every above in 0..row {
@@ -54,11 +63,54 @@ proof fn span_grows(depths: [Int], shown: [Int], first: Int, last: Int) {
   require is_span(depths, shown, first, last) and last + 1 < depths.size
 
   spec more = shown + [last + 1]
-  claim is_span(depths, more, first, last + 1) and has_ancestors(depths, more)
+  claim is_span(depths, more, first, last + 1)
   claim layout.lines_taken(more, 0, depths.size) == span_lines(depths, first, last + 1)
 
   prove every row in shown { shown.has(row) and row <= last }
   compare_with_span(depths, more, first, last + 1)
+}
+
+proof fn which_neighbors_are_kept(depths: [Int], budget: Int, focus: Int) {
+  require 0 <= focus < depths.size and depths[focus] < budget
+
+  spec neighbors = kept_neighbors(depths, budget, focus, true)
+  spec last = focus + Int(neighbors.has(focus + 1))
+  claim neighbors.has(focus + 1)
+    == (focus + 1 < depths.size and span_lines(depths, focus, focus + 1) <= budget)
+  claim neighbors.has(focus - 1) == (focus > 0 and span_lines(depths, focus - 1, last) <= budget)
+
+  unfold kept_neighbors(depths, budget, focus, true)
+}
+
+// A choice has the path and the neighbors just if it has their span.
+proof fn span_adds_neighbors(
+  depths: [Int],
+  path: [Int],
+  neighbors: [Int],
+  shown: [Int],
+  focus: Int,
+) {
+  spec first = focus - Int(neighbors.has(focus - 1))
+  spec last = focus + Int(neighbors.has(focus + 1))
+
+  require is_span(depths, path, focus, focus) and is_span(depths, shown, first, last)
+  require every row in neighbors { row == focus - 1 or row == focus + 1 }
+
+  claim extends(shown, depths, path) and extends(shown, depths, neighbors)
+  claim shown.size <= layout.lines_taken(shown, 0, depths.size)
+  claim every rival: List<Int> {
+    if extends(rival, depths, path) and extends(rival, depths, neighbors) {
+      extends(rival, depths, shown)
+    }
+  } by {
+    prove path.has(focus) and rival.has(focus) and rival.has(first) and rival.has(last)
+  }
+
+  count_is_size(shown, depths.size)
+  span_has_ancestors(depths, shown, first, last)
+  prove every row in path {
+    path.has(row) and tree.leads_to_span(depths, row, first, last)
+  }
 }
 
 proof fn crowded_path_keeps_no_neighbors(
@@ -79,16 +131,32 @@ proof fn crowded_path_keeps_no_neighbors(
 }
 
 // A rival that has a line for every summary shows that there's room for the neighbors that it has.
-pub proof fn no_rival_has_more_neighbors(depths: [Int], budget: Int, focus: Int, shown: [Int]) {
-  require 0 <= focus < depths.size and depths[focus] < budget
-  require every row in kept_neighbors(depths, budget, focus, true) { shown.has(row) }
+pub proof fn neighbors_that_fit_are_kept(
+  depths: [Int],
+  budget: Int,
+  focus: Int?,
+  show_neighbors: Bool,
+  shown: [Int],
+) {
+  require every row in kept_neighbors(depths, budget, focus, show_neighbors) { shown.has(row) }
+  claim if show_neighbors { has_neighbors_that_fit(shown, depths, budget, focus) }
+
+  unfold has_neighbors_that_fit(shown, depths, budget, focus)
+  if focus is some(row) and 0 <= row < depths.size and depths[row] < budget {
+    which_neighbors_are_kept(depths, budget, row)
+    span_is_shortest(depths, row, row + 1)
+    span_is_shortest(depths, row - 1, row)
+    span_is_shortest(depths, row - 1, row + 1)
+  }
+}
+
+proof fn span_is_shortest(depths: [Int], first: Int, last: Int) {
+  require first <= last
   claim every rival: List<Int> {
-    if is_allowed(rival, depths, budget, focus, [], 0) {
-      matches_neighbors(shown, rival, focus, depths.size)
+    if has_ancestors(depths, rival) and every row in first..=last { rival.has(row) } {
+      span_lines(depths, first, last) <= layout.lines_taken(rival, 0, depths.size)
     }
   } by {
-    compare_with_span(depths, rival, focus, focus + 1)
-    compare_with_span(depths, rival, focus - 1, focus)
-    compare_with_span(depths, rival, focus - 1, focus + 1)
+    compare_with_span(depths, rival, first, last)
   }
 }
