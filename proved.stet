@@ -31,6 +31,8 @@ pub fn holds_still(
   prove listed.size <= rows.size
   prove every row in first_rows { 0 <= row < rows.size }
   prove every row in second_rows { 0 <= row < rows.size }
+
+  // So neither is more crowded than the other.
   prove layout.crowding(first_rows, listed.size, budget)
     == layout.crowding(second_rows, listed.size, budget)
 

@@ -158,7 +158,6 @@ pub fn choose_rows(
     required = with_neighbors(depths, path, budget)
     best_rows(depths, values, required, budget - required.size)
   } else {
-    prove neighbors.is_empty() by { unfold kept_neighbors(depths, budget, focus, show_neighbors) }
     best_rows(depths, values, path, spare)
   }
 
@@ -190,7 +189,6 @@ fn with_neighbors(depths: [Int], path: [Int], budget: Int) -> List<Int> {
   }
 
   focus = path[path.size - 1]
-  proof which_neighbors_are_kept(depths, budget, focus)
   proof path_is_a_span(depths, path)
   proof if focus + 1 < depths.size { span_grows(depths, path, focus, focus) }
 
@@ -201,7 +199,6 @@ fn with_neighbors(depths: [Int], path: [Int], budget: Int) -> List<Int> {
   after: List<Int> = if keeps_after { [focus + 1] } else { [] }
   if focus > 0 {
     before = tree.path_to(depths, focus - 1)
-    proof path_is_a_span(depths, before)
     proof span_grows(depths, before, focus - 1, focus - 1)
     proof if keeps_after { span_grows(depths, before + [focus], focus - 1, focus) }
 

@@ -34,6 +34,7 @@ proof fn compare_with_span(depths: [Int], shown: [Int], first: Int, last: Int) {
       and span.has(row) == tree.leads_to_span(depths, row, first, last)
   }
 
+  // Whichever of the two has all of the other's rows takes at least as many lines.
   if every row in span { shown.has(row) } { lone_rows_take_no_line(span, shown, size, size) }
   if every row in shown { span.has(row) } { lone_rows_take_no_line(shown, span, size, size) }
 }
@@ -41,10 +42,6 @@ proof fn compare_with_span(depths: [Int], shown: [Int], first: Int, last: Int) {
 proof fn span_has_ancestors(depths: [Int], shown: [Int], first: Int, last: Int) {
   require is_span(depths, shown, first, last)
   claim has_ancestors(depths, shown)
-
-  prove every row in shown {
-    shown.has(row) and tree.leads_to_span(depths, row, first, last)
-  }
 }
 
 proof fn path_is_a_span(depths: [Int], path: [Int]) {
@@ -68,18 +65,6 @@ proof fn span_grows(depths: [Int], shown: [Int], first: Int, last: Int) {
 
   prove every row in shown { shown.has(row) and row <= last }
   compare_with_span(depths, more, first, last + 1)
-}
-
-proof fn which_neighbors_are_kept(depths: [Int], budget: Int, focus: Int) {
-  require 0 <= focus < depths.size and depths[focus] < budget
-
-  spec neighbors = kept_neighbors(depths, budget, focus, true)
-  spec last = focus + Int(neighbors.has(focus + 1))
-  claim neighbors.has(focus + 1)
-    == (focus + 1 < depths.size and span_lines(depths, focus, focus + 1) <= budget)
-  claim neighbors.has(focus - 1) == (focus > 0 and span_lines(depths, focus - 1, last) <= budget)
-
-  unfold kept_neighbors(depths, budget, focus, true)
 }
 
 // A choice has the path and the neighbors just if it has their span.
@@ -141,9 +126,7 @@ pub proof fn neighbors_that_fit_are_kept(
   require every row in kept_neighbors(depths, budget, focus, show_neighbors) { shown.has(row) }
   claim if show_neighbors { has_neighbors_that_fit(shown, depths, budget, focus) }
 
-  unfold has_neighbors_that_fit(shown, depths, budget, focus)
   if focus is some(row) and 0 <= row < depths.size and depths[row] < budget {
-    which_neighbors_are_kept(depths, budget, row)
     span_is_shortest(depths, row, row + 1)
     span_is_shortest(depths, row - 1, row)
     span_is_shortest(depths, row - 1, row + 1)

@@ -158,7 +158,6 @@ proof fn add_required_back(problem: Problem, shown: [Int], row: Int) {
 
   if row < problem.depths.size {
     add_required_back(problem, shown, row + 1)
-    prove problem.required.has(row) == problem.is_required(row)
     prove problem.required.count(each => each >= row)
       == problem.required.count(each => each >= row + 1) + Int(problem.is_required(row))
   }
