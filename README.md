@@ -42,7 +42,7 @@ app
 demo/main.stet is a longer example. It flattens a nested tree, and follows a build of 2,045 steps in twenty lines, closing each package once it has finished.
 
 ## How rows are chosen
-A tree that fits is shown whole. Otherwise `fold` returns the set of rows with the highest total score that fits in `budget` lines. Each row takes a line, and so does each of its ancestors and each run of hidden rows. A row has `bonus` added to its score if the last fold showed its id and its score in this fold is above 0. Of sets with the same total, the one that keeps more of the last fold's rows wins, whatever their scores, and then the one with the earlier rows. So if last time's rows no longer fit together, one of them can lose to a set that only equals its bonus. `focus` is optional, and is an index into `rows`.
+A tree that fits is shown whole. Otherwise `fold` returns the set of rows with the highest total score that fits in `budget` lines. Each row takes a line, and so does each of its ancestors and each run of hidden rows. A row has `bonus` added to its score if the last fold showed its id and its score in this fold is above 0. Of sets with the same total, the one that keeps more of the last fold's rows wins, whatever their scores, and then the one with the earlier rows. So if last time's rows no longer fit together, one of them can lose to a set that only equals its bonus. `focus` is optional, and is an index into `rows`. You can ask for [its neighbors](#the-focuss-neighbors) too.
 
 The bonus stops rows that matter from trading places, so make it about as large as the changes in score that you want ignored. Give a score of 0 to rows that don't matter, such as folders and finished steps. They get no bonus, so they hold still only until their lines can be put to better use. Whole sets are compared, so a new row has to beat the scores and bonuses of all the rows that it pushes out, and with its ancestors and summaries it can push out several. If most of your rows score above 0, keep the bonus small next to the scores that have to be seen.
 
@@ -107,8 +107,40 @@ tests (+3) 2 failed, such as args.test
 
 Indexes are always those of the whole tree, and a misplaced row is refused inside a closed row too. The rows inside closed rows are only read, whatever the budget or the nesting: 3,000 closed roots with a million rows inside fold into 2,000 lines in about 40 ms.
 
+## The focus's neighbors
+Pass `show_neighbors: true` to see where an arrow key will take the focus. Its *neighbors* are the row just before it and the row just after it in display order, at any depth. The viewport doesn't remember that you asked, so ask in each frame.
+
+```stet
+import scope/outline { Row, Viewport }
+
+fn main() {
+  rows = List.filled_by(100, id => Row { id, depth: 0 })
+  var viewport = Viewport<Int>.new(bonus: 5)
+  for line in viewport.fold(rows, budget: 5, focus: 40, show_neighbors: true) {
+    Console.print(match line.shown_row() {
+      some(index) => "row {index}"
+      none => "… {line.hidden_count()} more"
+    })
+  }
+}
+```
+```text
+… 39 more
+row 39
+row 40
+row 41
+… 58 more
+```
+
+- **Room.** The row after is *kept* if it fits with the focus, their ancestors and a line for every summary. The row before is then kept if it fits on the same terms, along with the row after if that was kept. So no summary is crowded for a neighbor, and one with no room is an ordinary row.
+- **The choice.** A kept neighbor is shown whatever its score, and comes before any other row's score or bonus. The other rows are chosen as described above, from the sets that have the kept neighbors. At the next fold, a neighbor counts as shown, like any other row.
+- **Closed rows** aren't opened for a neighbor, and the rows inside them are skipped. So the row before can be a closed row, and the row after a closed focus is the first one past those inside it.
+- **With no focus,** or one whose path doesn't fit, asking changes nothing.
+
+A fold that asks takes about as long as one that doesn't.
+
 ## What's proved
-These are claims in outline.stet and proved.stet. They hold for every tree, budget, focus, score, bonus and history, whichever rows are closed. The package's own proof is for ids of Int and Text, or just Text for a repeated frame and for `hidden_hits`.
+These are claims in outline.stet and proved.stet. They hold for every tree, budget, focus, score, bonus and history, whichever rows are closed, and whether or not you ask for neighbors. The package's own proof is for ids of Int and Text, or just Text for a repeated frame and for `hidden_hits`.
 
 Your program can rely on the claims of `fold` and `hidden_hits`, which it proves for its own ids. So under `must only panic explicitly`, `rows[index]` needs no check if the index came from a line. `must not panic` is too strict, since it rules out the panics that this page describes.
 
@@ -118,6 +150,7 @@ Call a row *listed* if it isn't inside a row that's closed in this fold. A close
 - The result never has more lines than the budget.
 - Every shown row has its ancestors shown.
 - The focus is shown whenever the budget has a line for it and for each of its ancestors.
+- If you ask for neighbors, the listed row after the focus is shown whenever any set of listed rows that has the two of them fits, with its ancestors and a line for every summary. So is the listed row before, unless the row after is shown and no such set has both.
 - No row is shown from inside a row that's marked as closed, unless the focus is inside that row too and its path fits.
 - A shown row's line is `:closed` just if rows are closed inside it, and then it has their number.
 - The shown rows plus the hidden counts, including those inside closed rows, equal the size of the tree. Each row is accounted for exactly once, in order, and each line has the depth that's described above.
@@ -125,8 +158,9 @@ Call a row *listed* if it isn't inside a row that's closed in this fold. A close
 - Each run of hidden rows is counted in one place.
 - `hidden_hits` counts just the rows that the line hides and whose own scores are above 0, and gives the earliest of the highest, or none if there are none.
 
-**Which rows are chosen,** when the listed rows don't fit. Call a set of listed rows *allowed* if it has its rows' ancestors, has the focus if the focus's path fits, and fits the budget with a line for each row and each summary. If there's no such set, the allowed ones are those that leave the fewest summaries without a line.
+**Which rows are chosen,** when the listed rows don't fit. Call a set of listed rows *allowed* if it has its rows' ancestors, has the focus if the focus's path fits, has any neighbors that are kept, and fits the budget with a line for each row and each summary. If there's no such set, the allowed ones are those that leave the fewest summaries without a line.
 - You get an allowed set. It only has crowded lines if some summary has no line, and then every line is used.
+- No neighbor is kept unless you ask and the focus's path fits. None is kept in a crowded result, so asking never crowds a summary.
 - No allowed set has a higher total score, with the bonus added for each row that was shown last time and scores above 0 now.
 - So if none of last time's rows is listed and scores above 0, no allowed set has higher scores, however large the bonus is.
 - An allowed set that keeps more of last time's rows, whatever they score, has a lower total, and never an equal one. If sets tie on both counts, the earlier rows win.
@@ -136,7 +170,7 @@ Call a row *listed* if it isn't inside a row that's closed in this fold. A close
 **From one call to the next**
 - A new viewport remembers nothing. After a fold, it remembers the ids of just the rows that it showed, and its bonus never changes.
 - No viewport has a negative bonus.
-- If the ids are distinct, folding the same frame again gives the same lines.
+- If the ids are distinct, folding the same frame again, asking for neighbors both times or neither, gives the same lines.
 - `fold` only refuses the bad input that's listed above, the reason given is true, and a refusal leaves the viewport as it was.
 - A fold always ends, with no overflow or bad index. It can still run out of memory, and it panics if the rows times the budget is too large for any memory to hold.
 
@@ -148,8 +182,8 @@ The longer arguments are in proofs/. A plan is shown to follow a recurrence, and
 - That `depth()`, `shown_row()` and `hidden_count()` return what a line holds. The claims read the lines through them.
 - That `Viewport.new` accepts a bonus of 0 or more, and the text of its panic.
 - That `hidden_hits` only panics for a line that counts rows that aren't there.
-- That a program which imports the package can be proved and released. `stet test --scripts` tries that in new projects with an empty cache, for both examples above and for several types of id. It also checks that no claim is proved on a condition that importers don't get. slow/id_kinds.sh tries 29 kinds of id, and is run by hand.
+- That a program which imports the package can be proved and released. `stet test --scripts` tries that in new projects with an empty cache, for the three examples above and for several types of id. It also checks that no claim is proved on a condition that importers don't get. slow/id_kinds.sh tries 29 kinds of id, and is run by hand.
 
-The tests also compare whole results with two models that share no code with the package. One tries every set of rows, on every shape of tree up to 7 rows with each budget and focus, and on random sequences of frames of up to 10 rows. The other goes up to 300 rows, to 140 lines, and to crowded displays that are 40 levels deep. With closed rows, they cover every way to close the rows of a tree of up to 5, and random sequences of frames of up to about 230 rows.
+The tests also compare whole results with two models that share no code with the package. One tries every set of rows, on every shape of tree up to 7 rows with each budget and focus, and on random sequences of frames of up to 10 rows. The other goes up to 300 rows, to 140 lines, and to crowded displays that are 40 levels deep. With closed rows, they cover every way to close the rows of a tree of up to 5, and random sequences of frames of up to about 230 rows. The small trees are all tried with neighbors too, as are random frames of up to about 120 rows in which the focus walks down.
 
-Time and memory aren't proved. Trees of 100,000 rows are tested, as are a million rows inside closed ones, and bench/main.stet is run by hand.
+Time and memory aren't proved. Trees of 100,000 rows are tested, as are a million rows inside closed ones and a million roots with neighbors, and bench/main.stet is run by hand.

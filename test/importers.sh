@@ -3,7 +3,7 @@
 set -eu
 . test/new_project.sh
 
-# Prints README.md's first or second example.
+# Prints one of README.md's examples, counting from 1.
 readme_example() {
   awk -v wanted="$1" '/^```/ { on = $0 == "```stet" && ++seen == wanted; next } on' \
     "$package/README.md"
@@ -24,6 +24,15 @@ END
 expect_output 'src
   main.c
 tests (+3) 2 failed, such as args.test'
+
+release neighbors_example <<END
+$(readme_example 3)
+END
+expect_output '… 39 more
+row 39
+row 40
+row 41
+… 58 more'
 
 # Only the package's claims show that this index is in range.
 release no_panics <<'END'
