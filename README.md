@@ -1,7 +1,7 @@
 # outline
 Chooses which rows of a large hierarchy to show in a fixed number of lines, as a live build display or a search sidebar has to. It keeps the most valuable rows with their ancestors, and summarizes the rest.
 
-Add it to a Stet project with `stet add DIR scope/outline`, where DIR is this folder. Your program proves the package's claims again, for its own type of id, so its first release takes about 10 to 30 seconds on four cores, or up to a minute on one. Later ones reuse those proofs.
+Add it to a Stet project with `stet add DIR scope/outline`, where DIR is this folder. Your program proves some of the package's claims again, for its own type of id, so its first release takes about 10 to 30 seconds on four cores, or up to a minute on one. Later ones reuse those proofs.
 
 ```stet
 import scope/outline { Row, Viewport }
@@ -140,9 +140,11 @@ row 41
 A fold that asks takes about as long as one that doesn't.
 
 ## What's proved
-These are claims in outline.stet and proved.stet. They hold for every tree, budget, focus, score, bonus and history, whichever rows are closed, and whether or not you ask for neighbors. The package's own proof is for ids of Int and Text, or just Text for a repeated frame and for `hidden_hits`.
+These are claims in outline.stet and proved.stet. They hold for every tree, budget, focus, score, bonus and history, whichever rows are closed, and whether or not you ask for neighbors. They say nothing about the answer to a call that panics. The package proves them for ids of Int, or of Text for a repeated frame and for `hidden_hits`.
 
-Your program can rely on the claims of `fold` and `hidden_hits`, which it proves for its own ids. So under `must only panic explicitly`, `rows[index]` needs no check if the index came from a line. `must not panic` is too strict, since it rules out the panics that this page describes.
+For your own type of id, your program proves just the claims that it needs. Its proofs can rely on those about the budget, the ancestors, the focus and the counts. Those about neighbors and which rows are chosen use private definitions, so your proofs may not be able to use them.
+
+Under `must only panic explicitly`, `rows[index]` needs no check if the index came from a line. `must not panic` is too strict, since it rules out the panics that this page describes.
 
 Call a row *listed* if it isn't inside a row that's closed in this fold. A closed row's score below is the highest of its own and those inside it.
 
@@ -150,21 +152,23 @@ Call a row *listed* if it isn't inside a row that's closed in this fold. A close
 - The result never has more lines than the budget.
 - Every shown row has its ancestors shown.
 - The focus is shown whenever the budget has a line for it and for each of its ancestors.
-- If you ask for neighbors, the listed row after the focus is shown whenever any set of listed rows that has the two of them fits, with its ancestors and a line for every summary. So is the listed row before, unless the row after is shown and no such set has both.
+- If you ask for neighbors, the listed row after the focus is shown whenever it fits with the focus, their ancestors and a line for every summary. So is the listed row before, but if the row after is shown, it has to fit along with that one.
 - No row is shown from inside a row that's marked as closed, unless the focus is inside that row too and its path fits.
-- A shown row's line is `:closed` just if rows are closed inside it, and then it has their number.
+- A shown row that's closed and has rows inside gets a `:closed` line, with their number. No other row gets one.
 - The shown rows plus the hidden counts, including those inside closed rows, equal the size of the tree. Each row is accounted for exactly once, in order, and each line has the depth that's described above.
 - If the listed rows fit, just those are shown. If they don't fit and none has a negative score, every line is used.
 - Each run of hidden rows is counted in one place.
-- `hidden_hits` counts just the rows that the line hides and whose own scores are above 0, and gives the earliest of the highest, or none if there are none.
+- `hidden_hits` counts just the rows that the line hides and whose own scores are above 0. Its `best` is the one that scores highest, or none if the count is 0. The earliest wins a tie.
 
-**Which rows are chosen,** when the listed rows don't fit. Call a set of listed rows *allowed* if it has its rows' ancestors, has the focus if the focus's path fits, has any neighbors that are kept, and fits the budget with a line for each row and each summary. If there's no such set, the allowed ones are those that leave the fewest summaries without a line.
+**Which rows are chosen,** when the listed rows don't fit. Call a set of listed rows *allowed* if it has its rows' ancestors, has the focus if the focus's path fits, has any [neighbors that are kept](#the-focuss-neighbors), and fits the budget with a line for each row and each summary. If there's no such set, the allowed ones are those that leave the fewest summaries without a line.
+
+A set's *total* is the sum of its scores, plus the bonus for each of its rows that was shown last time and scores above 0 now.
 - You get an allowed set. It only has crowded lines if some summary has no line, and then every line is used.
 - No neighbor is kept unless you ask and the focus's path fits. None is kept in a crowded result, so asking never crowds a summary.
-- No allowed set has a higher total score, with the bonus added for each row that was shown last time and scores above 0 now.
-- So if none of last time's rows is listed and scores above 0, no allowed set has higher scores, however large the bonus is.
-- An allowed set that keeps more of last time's rows, whatever they score, has a lower total, and never an equal one. If sets tie on both counts, the earlier rows win.
-- So if those of last time's rows that are still listed are an allowed set, none of them goes unless the scores that you see beat theirs, by more than the bonus for each row that goes and still scores above 0.
+- No allowed set has a higher total than the one that you get.
+- So if no listed row from last time scores above 0 now, no allowed set has a higher sum of scores, however large the bonus is.
+- If totals tie, the set with more of last time's rows wins, whatever those rows score. If that's a tie too, the earlier rows win.
+- So if the listed rows from last time are still an allowed set, they all stay, unless a change gains more in scores than it loses in bonuses.
 - No line is spent on a summary of one listed row, unless that row's score is negative.
 
 **From one call to the next**
@@ -181,8 +185,8 @@ The longer arguments are in proofs/. A plan is shown to follow a recurrence, and
 - That a misplaced row in a refusal is the first one, and the text of each refusal.
 - That `depth()`, `shown_row()` and `hidden_count()` return what a line holds. The claims read the lines through them.
 - That `Viewport.new` accepts a bonus of 0 or more, and the text of its panic.
-- That `hidden_hits` only panics for a line that counts rows that aren't there.
-- That a program which imports the package can be proved and released. `stet test --scripts` tries that in new projects with an empty cache, for the three examples above and for several types of id. It also checks that no claim is proved on a condition that importers don't get. slow/id_kinds.sh tries 29 kinds of id, and is run by hand.
+- That `fold` doesn't panic for a tree and budget that memory can hold, and that `hidden_hits` only panics for a line that counts rows that aren't there.
+- That a program which imports the package can be proved and released. `stet test --scripts` tries that in new projects with an empty cache, for the three examples above and for several types of id. It also checks that no claim is proved on a condition that importers don't get. slow/id_kinds.sh tries 29 kinds of id, and is run by hand. A release is known to fail if the id is a variant whose only case holds a value, such as `| file(Text)`, or is `Box<()>` or `Frozen<()>` (see REVIEWS.md).
 
 The tests also compare whole results with two models that share no code with the package. One tries every set of rows, on every shape of tree up to 7 rows with each budget and focus, and on random sequences of frames of up to 10 rows. The other goes up to 300 rows, to 140 lines, and to crowded displays that are 40 levels deep. With closed rows, they cover every way to close the rows of a tree of up to 5, and random sequences of frames of up to about 230 rows. The small trees are all tried with neighbors too, as are random frames of up to about 120 rows in which the focus walks down.
 
