@@ -41,3 +41,45 @@ fn main() {
 - Six shapes of a million rows, open and closed, and as much as a million deep. Each folded into 50 lines in at most 0.25 s, and about as fast with neighbors as without.
 - Importers with two types of id at once, under `must only panic explicitly`, and as a generic library that's also built for JavaScript. All were released from an empty cache. README.md's first example took 49 s on one core.
 - About 25 types of id that slow/id_kinds.sh doesn't have, which found the two bugs.
+
+## 2027-01-07, a second review, at 0ca64fc
+The code is as it was above, so those bugs are still open. This review tried other kinds of importer and other targets. No fold gave a wrong answer, but a web page that imports the package can't be released with most types of id.
+
+### Bugs
+**3. A web page can't be released with ids of Text, or any other type that was tried but Int.** This is worse than bugs 1 and 2, since Text is README.md's own choice, and a search sidebar is one of the spec's two uses. Make a project with `stet new DIR web`, add the package as README.md says, delete site/src/app.tests, and put this in site/src/app.stet:
+
+```stet
+import scope/outline { Row, Viewport }
+
+fn line_count() -> Int {
+  rows: List<Row<Text>> = [Row { id: "a", depth: 0 }]
+  var viewport = Viewport<Text>.new(bonus: 5)
+  lines = viewport.fold(rows, budget: 3) catch _ { return 0 }
+  lines.size
+}
+
+view Page() { <p>{line_count()}</p> }
+```
+
+- **Right answer:** it's released, by rule 10 in NOTES.md.
+- **What it did:** `stet release` exits with 1 and builds nothing. It gives five `unproved` errors in deps/scope.outline/outline.stet, at lines 394, 402, 520, 538 and 580, and says "Its author needs to fix it". The first is ``This index may be out of range, and `must only panic explicitly` covers it``.
+- `stet check`, `stet test`, `stet prove --thorough` and `stet build` all pass, so the user only finds out at the release. It fails with an empty cache on an idle machine, and also after `stet prove` and `stet prove deps`.
+- Ids of `u32`, `(Int, Int)`, `(Text, Int)`, `List<Int>`, a record and a variant with two cases fail in the same way. So does the page of a `web full-stack no-accounts` project, with Text. With Int, the page above is released.
+
+**4. Adding a library that uses the package with ids of Text fails, and blames the package.** Make a library with `stet new DIR package empty`, and add the package. In its main file, put `pub module`, the import above and `line_count` as a `pub fn`. Its own `stet release` passes. Then run `stet add DIR scope/NAME` on it from a new tool, with an empty cache.
+
+- **Right answer:** `add: passed`, with exit code 0, which is what ids of Int give. The package's guards are all meant to be proved for an importer.
+- **What it did:** it exits with 3, gives the same five errors as bug 3, and ends with `NOT PROVED` and `add: NOT READY`. It says that a build may be rejected, and that the library's author has to fix that.
+- The library is installed anyway, and the tool was released and printed 1. So this misleads a user, or stops a script, but doesn't prevent a release.
+
+### For the owner to decide
+- **A library can't hand a `Line` on to Python or Rust.** An `export fn` that returns `List<outline.Line>` is refused with "Its result has Line, which isn't pub, or is in a private module", though outline.stet has `pub type Line`. The same function builds for JavaScript. The spec only promises a package that programs import, and a library could copy the lines into a type of its own.
+
+### What was tried
+- Importers with an empty cache: a full-screen terminal program, an HTTP server, a tool that has the package both directly and through a library, and README.md's first example for JavaScript, Wasm and ARM. All were released.
+- Callers that fold in a constant, in tasks, in a shared type and in copied records, that only call `hidden_hits`, or whose ids are UUIDs or times. All were released, and printed the right answers.
+- Under `must only panic explicitly`, indexing the rows by a line's index, by the ends of its hidden runs and by `hidden_hits`'s `best`. None needed a check.
+- 18,000 random folds of up to 400 rows, six to a viewport, with closed rows and the largest and smallest scores. Without neighbors, every line and `hidden_hits` answer is the same as before the ticket (66d5e9b). With them and without, native code, JavaScript and Wasm give the same answers.
+- Times without neighbors, before and after the ticket, for seven cases of up to 200,000 rows. They include ids of 400 bytes, ids that are 2^32 apart, one id for all rows, and a crowded display that's 100,000 deep. None stood out from the noise, and each took under 40 ms. In JavaScript, 5,000 rows fold into 20 lines in 2.5 ms.
+- The demo, and the package's own `stet release`, which passes.
+- Not tried: a desktop app or a phone model, whose starters aren't in this toolchain, and a page in a browser.
