@@ -1,7 +1,7 @@
 # Notes
 
 ## Open questions about the spec
-- What is the focus's neighbor next to a closed row? The ticket says "at any depth", and doesn't mention closing. Rule 9 forbids showing a row from inside a closed one, and an arrow key would skip it. So for now the neighbors are the nearest rows that aren't inside closed rows: the row before can be a closed row, and the row after a closed focus is the first one past those inside it.
+None.
 
 ## Rules that must always hold
 These hold whatever I close. A closed row scores the highest of its own score and those inside it, and rules 5 to 7 and 11 are about the rows that aren't inside closed rows.
@@ -29,5 +29,6 @@ These hold whatever I close. A closed row scores the highest of its own score an
 - A closed row's bonus goes by its own id, whether it was open or closed when it was shown. The rows inside it don't count as shown, and don't pass a bonus on to it.
 - A shown closed row takes one line, with the count inside kept apart from any counts above and below. With no rows inside, it's an ordinary row.
 - The rows that a line hides are all those that it counts: above, inside and below. Which of them score above 0, and which is highest, goes by their own scores, and the earliest wins a tie.
+- The focus's neighbors are the nearest rows that aren't inside closed rows, at any depth.
 - There's room for a neighbor if it fits with the focus, the ancestors of both and a line for every summary. The row after is tried first, and if it's kept, the row before has to fit along with it. A neighbor with no room is an ordinary row.
 - Asking for neighbors lasts for one fold, and does nothing without a focus whose path fits. At the next fold, they count as shown, like any other row.
