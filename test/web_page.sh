@@ -1,0 +1,11 @@
+#!/bin/sh
+# A web page with ids of Text is released, and shows its fold.
+set -eu
+. test/new_project.sh
+. test/programs.sh
+
+release_page sidebar '["app at 0", "2 more at 1", "main.c at 1", "2 more at 0"]' <<END
+$(sidebar)
+
+view Page() { <Sidebar /> }
+END
