@@ -1,9 +1,10 @@
 #!/bin/sh
-# For each kind of type that an id can have, releases a program that relies on the package's claims.
-# Run it from the package's folder after a change to outline.stet or its proofs. It takes about six
-# minutes, or name some kinds to try just those.
+# For each kind of type that an id can have, releases a tool that relies on the package's claims,
+# a web page, and a library with a tool that adds it. Run it from the package's folder after a change
+# to outline.stet or its proofs. It takes about 20 minutes, or name some kinds to try just those.
 set -eu
 . test/new_project.sh
+. test/programs.sh
 
 wanted=" $* "
 
@@ -66,12 +67,27 @@ fn main() {
 }
 END
   expect_output 'hides 7'
+
+  module=$(one_root "$2" "$3" "${4-}")
+  release_page "$1_page" '["1"]' <<END
+$module
+
+view Page() { <p>{line_count()}</p> }
+END
+
+  release_library_and_user "$1_library" <<END
+pub module
+
+$module
+END
+  expect_output 1
   echo "$1: released"
 }
 
 try_kind text Text '"a"'
 try_kind int Int 1
 try_kind byte u8 1
+try_kind unsigned u32 1
 try_kind wide i128 1
 try_kind bool Bool true
 try_kind char Char "'a'"
@@ -84,6 +100,7 @@ try_kind optional 'Int?' none
 try_kind tuple '(Text, Int)' '("a", 1)'
 try_kind array '[u8; 16]' '[0; 16]'
 try_kind bytes 'List<u8>' '[1]'
+try_kind numbers 'List<Int>' '[1]'
 try_kind texts 'List<Text>' '["a"]'
 try_kind box 'Box<Int>' 'Box.of(1)'
 try_kind frozen 'Frozen<Text>' 'Frozen.of("a")'
