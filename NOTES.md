@@ -15,7 +15,7 @@ These hold whatever I close. A closed row scores the highest of its own score an
 7. However large the bonus, if none of the rows that I saw last time scores above 0 now, my rows have as high a total score as a new viewport would give me.
 8. If my ids are distinct, folding the same frame again, asking for neighbors both times or neither, changes nothing.
 9. I never see a row from inside a closed row, unless the focus is inside that row too.
-10. If I import the package as README.md shows, nothing in the package stops me from proving and releasing my program, whatever my type of id, and on a machine that has never proved it.
+10. If I import the package as README.md shows, nothing in the package stops me from proving and releasing my tool, web page or library, or stops others from adding my library, whatever my type of id, and on a machine that has never proved it.
 11. When I ask for the focus's neighbors, I see each one that there's room for, whatever the scores and whatever I saw last time. Those are the ones that are *kept*.
 
 ## Other rules

@@ -139,6 +139,18 @@ pub fn Listing.start(self, position: Int) -> Int {
   position
 }
 
+// The rows of the whole tree that a listed row stands for: itself, and any that are closed inside.
+pub data Span { first: Int, end: Int, tree_size: Int } where 0 <= first < end <= tree_size
+
+// A span's `where` lets a caller index the rows without knowing how they were listed.
+pub fn Listing.span(self, position: Int, tree_size: Int) -> Span {
+  proved require 0 <= position < @depths.size and tree_size == @closing.depths.size
+  claim result.tree_size == tree_size
+  claim result.first == @closing.start(position) and result.end == @closing.start(position + 1)
+
+  Span { first: @start(position), end: @start(position + 1), tree_size }
+}
+
 // How many rows of the whole tree the listed rows in `from..end` stand for.
 pub fn Listing.count(self, from: Int, end: Int) -> Size {
   proved require 0 <= from <= end <= @depths.size

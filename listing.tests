@@ -22,6 +22,13 @@ test "the rows inside closed rows are left out" {
   expect listing.position(5) == 3
 }
 
+test "a listed row's span is the row and those that are closed inside it" {
+  listing = listing_of([1, 7])
+  expect listing.span(0, 9) == Span { first: 0, end: 1, tree_size: 9 }
+  expect listing.span(1, 9) == Span { first: 1, end: 4, tree_size: 9 }
+  expect listing.span(5, 9) == Span { first: 7, end: 9, tree_size: 9 }
+}
+
 test "the focus opens the rows that it's inside, and no others" {
   closed: List<Int> = [0, 1, 4, 5, 7]
   expect listing_of(closed).all_starts() == [0, 7, 9]

@@ -6,6 +6,8 @@
 
 pub module
 
+// Each importer proves this module's guards again for its own ids, and a web page or `stet add` can
+// only use short claims and `where` clauses for that. So some claims repeat part of a long one.
 must only panic explicitly
 must terminate
 
@@ -511,6 +513,8 @@ spec fn is_hit<Id: Key + Copy + Owned>(line: Line, rows: [Row<Id>], index: Int) 
 fn listing_of<Id: Key + Copy + Owned>(rows: [Row<Id>], budget: Int, focus: Int?) -> Listing
     fails Refusal {
   claim if succeeds { result.closing == closing_for(rows, budget, focus) }
+  claim if succeeds { budget >= 0 }
+  claim if succeeds and focus is some(index) { 0 <= index < rows.size }
 
   (depths, has_marks) = shape_of(rows)
   if refusal(depths, budget, focus) is some(reason) { fail reason }
@@ -535,11 +539,12 @@ fn ids_at<Id: Key + Copy + Owned>(rows: [Row<Id>], listing: Listing, positions: 
     index < rows.size and positions.map(each => listing.closing.start(each)).has(index)
   }
 
-  Set.of(positions.map(position => rows[listing.start(position)].id))
+  Set.of(positions.map(position => rows[listing.span(position, rows.size).first].id))
 }
 
 // Returns the rows' depths, and whether any row is marked as closed, in one pass.
 fn shape_of<Id: Key + Copy + Owned>(rows: [Row<Id>]) -> (List<Int>, Bool) {
+  claim result.0.size == rows.size
   claim result.0 == rows.map(row => row.depth) and result.1 == rows.any(row => row.is_closed)
 
   var has_marks = false
@@ -554,6 +559,7 @@ fn shape_of<Id: Key + Copy + Owned>(rows: [Row<Id>]) -> (List<Int>, Bool) {
 // The value of each listed row.
 fn Viewport.values_of(self, rows: [Row<Id>], listing: Listing) -> List<Value> {
   proved require listing.closing.depths == rows.map(row => row.depth)
+  claim result.size == listing.depths.size
   claim @has_values(listed_rows(rows, listing.closing), result)
 
   size = listing.depths.size
@@ -576,9 +582,9 @@ fn Viewport.values_of(self, rows: [Row<Id>], listing: Listing) -> List<Value> {
   }
 
   List.filled_by(size, position => {
-    first = listing.start(position)
-    score = highest_score(rows, first, listing.start(position + 1))
-    @value_of(@shown.has(rows[first].id), score, size)
+    span = listing.span(position, rows.size)
+    score = highest_score(rows, span.first, span.end)
+    @value_of(@shown.has(rows[span.first].id), score, size)
   })
 }
 
@@ -604,6 +610,9 @@ fn Viewport.value_of(self, was_shown: Bool, score: Int, tree_size: Size) -> Valu
 }
 
 fn refusal(depths: [Int], budget: Int, focus: Int?) -> Refusal? {
+  claim if result is none { budget >= 0 }
+  claim if result is none and focus is some(index) { 0 <= index < depths.size }
+
   if tree.first_misplaced(depths) is some(index) { return :misplaced_row(index) }
   if focus is some(index) and not 0 <= index < depths.size { return :no_such_focus(index) }
   if budget < min(depths.size, 1) { return :no_room(budget) }
