@@ -117,3 +117,17 @@ try_kind empty_record Blank 'Blank {}' 'data Blank {}'
 try_kind empty_array '[u8; 0]' '[]'
 try_kind one_case Only :only 'type Only = | only'
 try_kind one_number 'Int where it == 5' 5
+
+# So it does a variant whose only case holds values, wherever that is in the id.
+file='type Node = | file(Text)'
+try_kind case_of_text Node ':file("a")' "$file"
+try_kind case_of_number Node ':step(1)' 'type Node = | step(Int)'
+try_kind case_of_two Node ':hit("a", 1)' 'type Node = | hit(path: Text, line: Int)'
+try_kind case_of_unit Node ':blank(())' 'type Node = | blank(())'
+try_kind case_of_itself Node ':over([])' 'type Node = | over(List<Node>)'
+try_kind case_in_tuple '(Node, Int)' '(:file("a"), 1)' "$file"
+try_kind case_in_record Named 'Named { node: :file("a") }' "$file
+data Named { node: Node }"
+try_kind case_in_list 'List<Node>' '[:file("a")]' "$file"
+try_kind case_in_optional 'Node?' none "$file"
+try_kind case_in_box 'Box<Node>' 'Box.of(Node.file("a"))' "$file"
