@@ -148,26 +148,41 @@ spec fn total_score<Id: Key + Copy + Owned>(rows: [Row<Id>], chosen: [Int]) -> I
   range_list(0, rows.size).sum(index => if chosen.has(index) { rows[index].score } else { 0 })
 }
 
+// Claims only read an id through this and `remembers`, by its row's index. If the id is a variant
+// with one case, the prover can't otherwise tell that equal indexes have the same id.
+spec fn has_id<Id: Key + Copy + Owned>(rows: [Row<Id>], index: Int, id: Id) -> Bool {
+  opaque
+
+  0 <= index < rows.size and rows[index].id == id
+}
+
+// Whether the last fold showed this row's id.
+spec fn Viewport.remembers(self, rows: [Row<Id>], index: Int) -> Bool {
+  opaque
+
+  0 <= index < rows.size and @shown.has(rows[index].id)
+}
+
 // How many of the rows at these indexes were shown last time.
 spec fn Viewport.kept(self, rows: [Row<Id>], chosen: [Int]) -> Int {
-  range_list(0, rows.size).count(index => chosen.has(index) and @shown.has(rows[index].id))
+  range_list(0, rows.size).count(index => chosen.has(index) and @remembers(rows, index))
 }
 
 // How many of the rows at these indexes were shown last time, and score above 0 now.
 spec fn Viewport.bonuses(self, rows: [Row<Id>], chosen: [Int]) -> Int {
   range_list(0, rows.size).count(index => {
-    chosen.has(index) and @shown.has(rows[index].id) and rows[index].score > 0
+    chosen.has(index) and @remembers(rows, index) and rows[index].score > 0
   })
 }
 
 // Whether these are the indexes of just the rows that were shown last time.
 spec fn Viewport.showed(self, rows: [Row<Id>], indexes: [Int]) -> Bool {
-  every index, row in rows { indexes.has(index) == @shown.has(row.id) }
+  every index in 0..rows.size { indexes.has(index) == @remembers(rows, index) }
 }
 
 // Whether none of the rows that were shown last time scores above 0 now.
 spec fn Viewport.is_idle(self, rows: [Row<Id>]) -> Bool {
-  every row in rows { row.score <= 0 or not @shown.has(row.id) }
+  every index, row in rows { row.score <= 0 or not @remembers(rows, index) }
 }
 
 spec fn Viewport.worth(self, rows: [Row<Id>], chosen: [Int]) -> Int {
@@ -382,7 +397,8 @@ pub fn Viewport.fold(
   claim @bonus == old @bonus
   claim if succeeds {
     every id: Id {
-      @shown.has(id) == any index, row in rows { row.id == id and layout.shows(result, index) }
+      @shown.has(id)
+        == any index in 0..rows.size { has_id(rows, index, id) and layout.shows(result, index) }
     }
   }
 
@@ -528,8 +544,9 @@ fn ids_at<Id: Key + Copy + Owned>(rows: [Row<Id>], listing: Listing, positions: 
   proved require listing.closing.depths.size == rows.size
   proved require tree.are_rows_in_order(positions, listing.depths.size)
   claim every id: Id {
-    result.has(id) == any index, row in rows {
-      row.id == id and positions.map(position => listing.closing.start(position)).has(index)
+    result.has(id) == any index in 0..rows.size {
+      has_id(rows, index, id)
+        and positions.map(position => listing.closing.start(position)).has(index)
     }
   }
 
@@ -539,7 +556,22 @@ fn ids_at<Id: Key + Copy + Owned>(rows: [Row<Id>], listing: Listing, positions: 
     index < rows.size and positions.map(each => listing.closing.start(each)).has(index)
   }
 
-  Set.of(positions.map(position => rows[listing.span(position, rows.size).first].id))
+  Set.of(positions.map(position => id_at(rows, listing.span(position, rows.size).first)))
+}
+
+// Code only reads an id through this and `was_shown`, so that no other proof has to look at one.
+fn id_at<Id: Key + Copy + Owned>(rows: [Row<Id>], index: Int) -> Id {
+  require 0 <= index < rows.size
+  claim every id: Id { (result == id) == has_id(rows, index, id) }
+
+  rows[index].id
+}
+
+fn Viewport.was_shown(self, rows: [Row<Id>], index: Int) -> Bool {
+  require 0 <= index < rows.size
+  claim result == @remembers(rows, index)
+
+  @shown.has(rows[index].id)
 }
 
 // Returns the rows' depths, and whether any row is marked as closed, in one pass.
@@ -568,23 +600,30 @@ fn Viewport.values_of(self, rows: [Row<Id>], listing: Listing) -> List<Value> {
   // This only saves time.
   if size == rows.size {
     proof all_rows_are_listed(rows, listing.closing)
-    return rows.map(row => @value_of(@shown.has(row.id), row.score, size))
+    return List.filled_by(size, index => {
+      @value_of(@was_shown(rows, index), rows[index].score, size)
+    })
   }
 
-  // Importers need this step if their type of id has only one value.
-  prove every position, row in listed_rows(rows, listing.closing) {
+  spec listed = listed_rows(rows, listing.closing)
+
+  // Importers need this step if their type of id has only one value, or only one case.
+  prove every position, row in listed {
     first = listing.closing.start(position)
     row.score == top_score(rows, first, listing.closing.start(position + 1) - 1)
-      and @shown.has(row.id) == @shown.has(rows[first].id)
+      and @remembers(listed, position) == @remembers(rows, first)
   } by {
     // The next listed row comes just after the rows inside this one.
     starts_are_listed(listing.closing, position)
+
+    // A listed row keeps its id.
+    same_id_is_remembered(self, listed, position, rows, listing.closing.start(position))
   }
 
   List.filled_by(size, position => {
     span = listing.span(position, rows.size)
     score = highest_score(rows, span.first, span.end)
-    @value_of(@shown.has(rows[span.first].id), score, size)
+    @value_of(@was_shown(rows, span.first), score, size)
   })
 }
 
@@ -598,8 +637,7 @@ fn highest_score<Id: Key + Copy + Owned>(rows: [Row<Id>], first: Int, end: Int) 
 }
 
 // A row that was shown last time gets 1, with or without a bonus, so that it wins a tie. A point of
-// score is scaled to be more than all of those together, so they decide nothing else. It isn't
-// given the id, since the prover can't follow the lookup of a parameter whose type is `()`.
+// score is scaled to be more than all of those together, so they decide nothing else.
 fn Viewport.value_of(self, was_shown: Bool, score: Int, tree_size: Size) -> Value {
   claim result == @scaled_value(was_shown, score, tree_size + 1)
 

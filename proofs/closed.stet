@@ -137,6 +137,18 @@ proof fn only_the_focus_opens_rows<Id: Key + Copy + Owned>(
   }
 }
 
+proof fn same_id_is_remembered<Id: Key + Copy + Owned>(
+  viewport: Viewport<Id>,
+  listed: [Row<Id>],
+  position: Int,
+  rows: [Row<Id>],
+  index: Int,
+) {
+  require 0 <= position < listed.size and 0 <= index < rows.size
+  require listed[position].id == rows[index].id
+  claim viewport.remembers(listed, position) == viewport.remembers(rows, index)
+}
+
 // If the ids are distinct, remembering the ids that were shown is remembering the choice.
 internal proof fn listed_rows_are_remembered<Id: Key + Copy + Owned>(
   viewport: Viewport<Id>,
@@ -147,12 +159,21 @@ internal proof fn listed_rows_are_remembered<Id: Key + Copy + Owned>(
   require closing.depths.size == rows.size and rows.all_distinct(row => row.id)
   require every line in lines { layout.is_true_to(line, closing) }
   require every id: Id {
-    viewport.shown.has(id) == any index, row in rows { row.id == id and layout.shows(lines, index) }
+    viewport.shown.has(id)
+      == any index in 0..rows.size { has_id(rows, index, id) and layout.shows(lines, index) }
   }
 
   claim viewport.showed(listed_rows(rows, closing), chosen_in(lines, closing))
 
   listed_rows_are_at_starts(rows, closing)
+  prove every index, row in rows {
+    has_id(rows, index, row.id) and viewport.remembers(rows, index) == viewport.shown.has(row.id)
+  }
+
+  prove every index in 0..rows.size {
+    viewport.remembers(rows, index) == layout.shows(lines, index)
+  }
+
   prove every index: Int {
     layout.shows(lines, index) == layout.shown_rows(lines).has(index)
   }

@@ -8,7 +8,7 @@ spec fn Viewport.scaled_value(self, was_shown: Bool, score: Int, point: Int) -> 
 
 spec fn Viewport.has_values(self, rows: [Row<Id>], values: [Value]) -> Bool {
   values.size == rows.size and every index, row in rows {
-    values[index] == @scaled_value(@shown.has(row.id), row.score, rows.size + 1)
+    values[index] == @scaled_value(@remembers(rows, index), row.score, rows.size + 1)
   }
 }
 
@@ -37,9 +37,9 @@ proof fn total_is_scaled_up_to<Id: Key + Copy + Owned>(
 
   spec done = range_list(0, end)
   spec score = done.sum(index => if chosen.has(index) { rows[index].score } else { 0 })
-  spec kept = done.count(index => chosen.has(index) and viewport.shown.has(rows[index].id))
+  spec kept = done.count(index => chosen.has(index) and viewport.remembers(rows, index))
   spec bonuses = done.count(index => {
-    chosen.has(index) and viewport.shown.has(rows[index].id) and rows[index].score > 0
+    chosen.has(index) and viewport.remembers(rows, index) and rows[index].score > 0
   })
 
   claim done.sum(index => if chosen.has(index) { values[index] } else { 0 })
@@ -51,11 +51,11 @@ proof fn total_is_scaled_up_to<Id: Key + Copy + Owned>(
     total_is_scaled_up_to(viewport, rows, values, chosen, end - 1)
     spec row = rows[end - 1]
     prove values[end - 1]
-      == viewport.scaled_value(viewport.shown.has(row.id), row.score, rows.size + 1)
+      == viewport.scaled_value(viewport.remembers(rows, end - 1), row.score, rows.size + 1)
     cases chosen.has(end - 1)
 
     // These decide whether the row gets the bonus, which leaves only algebra in each case.
-    cases viewport.shown.has(row.id)
+    cases viewport.remembers(rows, end - 1)
     cases row.score > 0
   }
 }
