@@ -117,6 +117,12 @@ try_kind empty_record Blank 'Blank {}' 'data Blank {}'
 try_kind empty_array '[u8; 0]' '[]'
 try_kind one_case Only :only 'type Only = | only'
 try_kind one_number 'Int where it == 5' 5
+try_kind boxed_unit 'Box<()>' 'Box.of(())'
+try_kind frozen_unit 'Frozen<()>' 'Frozen.of(())'
+try_kind twice_boxed_unit 'Box<Frozen<()>>' 'Box.of(Frozen.of(()))'
+try_kind boxed_unit_in_tuple '((), Box<()>)' '((), Box.of(()))'
+try_kind boxed_unit_in_optional 'Box<()>?' none
+try_kind boxed_unit_in_case Node ':blank(Box.of(()))' 'type Node = | blank(Box<()>)'
 
 # So it does a variant whose only case holds values, wherever that is in the id.
 file='type Node = | file(Text)'
