@@ -156,11 +156,12 @@ spec fn has_id<Id: Key + Copy + Owned>(rows: [Row<Id>], index: Int, id: Id) -> B
   0 <= index < rows.size and rows[index].id == id
 }
 
-// Whether the last fold showed this row's id.
+// Whether the last fold showed this row's id. It doesn't use `has`, since the prover can't match a
+// claim's `has` with the code's if the id is `Box<()>`.
 spec fn Viewport.remembers(self, rows: [Row<Id>], index: Int) -> Bool {
   opaque
 
-  0 <= index < rows.size and @shown.has(rows[index].id)
+  0 <= index < rows.size and @shown.position(rows[index].id) is not none
 }
 
 // How many of the rows at these indexes were shown last time.
