@@ -1,8 +1,13 @@
 #!/bin/sh
-# A library can return the package's own lines to JavaScript, Python and Rust.
+# A library can return the package's own lines, and pass its other types, to JavaScript, Python and
+# Rust.
 set -eu
 . test/new_project.sh
 . test/programs.sh
+
+# These are the public types that aren't generic, since only Stet can use those that are.
+types=$(stet doc outline.stet --quiet | sed -nE 's/^pub (data|type) (\w+) .*/\2/p' | sort -u)
+[ -n "$types" ] || { echo "no public types were found"; exit 1; }
 
 new_importer folds package empty
 cat >folds.stet <<END
@@ -12,6 +17,10 @@ $(first_tree)
 
 export fn lines(budget: Int, focus: Int) -> List<Line> fails Refusal { fold_rows(budget, focus) }
 END
+for type in $types; do
+  echo "export fn pass_$(echo "$type" | tr A-Z a-z)(value: outline.$type) -> outline.$type { value }"
+done >>folds.stet
+
 prove_and_release
 for language in js python rust; do
   quietly stet release folds.stet --lib $language -o dist/$language
