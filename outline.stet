@@ -11,7 +11,7 @@ pub module
 must only panic explicitly
 must terminate
 
-part proofs/outline, proofs/closed
+part line, proofs/outline, proofs/closed
 
 import ./layout
 import ./listing {
@@ -35,8 +35,6 @@ pub data Row<Id: Key + Copy + Owned> {
   // scores the highest of its own score and theirs.
   is_closed: Bool = false,
 }
-
-pub type Line = layout.Line
 
 pub type Refusal =
   // The row's depth is negative, or it has no parent above it.
