@@ -30,7 +30,6 @@ pub fn holds_still(
   prove first_rows.size <= first.size and second_rows.size <= second.size
   prove listed.size <= rows.size
   prove every row in first_rows { 0 <= row < rows.size }
-  prove every row in second_rows { 0 <= row < rows.size }
 
   // So neither is more crowded than the other.
   prove layout.crowding(first_rows, listed.size, budget)

@@ -52,6 +52,8 @@ proof fn total_is_scaled_up_to<Id: Key + Copy + Owned>(
     spec row = rows[end - 1]
     prove values[end - 1]
       == viewport.scaled_value(viewport.remembers(rows, end - 1), row.score, rows.size + 1)
+
+    // A row that isn't chosen adds nothing to either side.
     cases chosen.has(end - 1)
 
     // These decide whether the row gets the bonus, which leaves only algebra in each case.
