@@ -1,7 +1,7 @@
 # outline
 Chooses which rows of a large hierarchy to show in a fixed number of lines, as a live build display or a search sidebar has to. It keeps the most valuable rows with their ancestors, and summarizes the rest.
 
-Add it to a Stet project with `stet add DIR scope/outline`, where DIR is this folder. Your program proves some of the package's claims again, for its own type of id, so its first release takes about 10 to 30 seconds on four cores, or up to a minute on one. Later ones reuse those proofs.
+Add it to a Stet project with `stet add DIR scope/outline`, where DIR is this folder. That can be a tool, a web page or a library. Your program proves some of the package's claims again, for its own type of id, so its first release takes about 10 to 30 seconds on four cores, or up to a minute on one. A web page takes about twice as long, counting `stet add`. Later releases reuse those proofs.
 
 ```stet
 import scope/outline { Row, Viewport }
@@ -57,7 +57,7 @@ Give each row an id of its own, or the display can change when nothing else has.
 
 As few summaries as possible are crowded, and no more are crowded to make room for a valuable row. So a crowded display only shows a row that's off the focus's path if it would otherwise be a hidden run by itself.
 
-Every line has `depth()`, `shown_row()` and `hidden_count()`. A closed row's hidden count includes the rows inside it.
+Every line has `depth()`, `shown_row()` and `hidden_count()`. A closed row's hidden count includes the rows inside it. Your library's `export fn` can return lines, hits and refusals to JavaScript, Python or Rust. A line arrives as its case and values, without those three methods.
 
 `fold` fails with `:misplaced_row` if a depth is negative or a row has no parent, with `:no_such_focus` if the focus isn't a row's index, and with `:no_room` if the budget is negative, or is 0 and there are rows.
 
@@ -186,7 +186,7 @@ The longer arguments are in proofs/. A plan is shown to follow a recurrence, and
 - That `depth()`, `shown_row()` and `hidden_count()` return what a line holds. The claims read the lines through them.
 - That `Viewport.new` accepts a bonus of 0 or more, and the text of its panic.
 - That `fold` doesn't panic for a tree and budget that memory can hold, and that `hidden_hits` only panics for a line that counts rows that aren't there.
-- That a program which imports the package can be proved and released. `stet test --scripts` tries that in new projects with an empty cache, for the three examples above and for several types of id. It also checks that no claim is proved on a condition that importers don't get. slow/id_kinds.sh tries 29 kinds of id, and is run by hand. A release is known to fail if the id is a variant whose only case holds a value, such as `| file(Text)`, or is `Box<()>` or `Frozen<()>` (see REVIEWS.md).
+- That a program which imports the package can be proved and released, and that others can add a library that does. `stet test --scripts` tries that in new projects, starting from an empty cache: the three examples above, tools with several types of id, a web page, a library that a tool adds, and one that JavaScript, Python and Rust call. It also checks that no claim or generic guard is proved on terms that importers don't get. Two scripts are run by hand: slow/id_kinds.sh tries a tool, a page and a library with each of 47 kinds of id, and slow/web_app.sh tries a page with a server.
 
 The tests also compare whole results with two models that share no code with the package. One tries every set of rows, on every shape of tree up to 7 rows with each budget and focus, and on random sequences of frames of up to 10 rows. The other goes up to 300 rows, to 140 lines, and to crowded displays that are 40 levels deep. With closed rows, they cover every way to close the rows of a tree of up to 5, and random sequences of frames of up to about 230 rows. The small trees are all tried with neighbors too, as are random frames of up to about 120 rows in which the focus walks down.
 

@@ -146,8 +146,8 @@ spec fn total_score<Id: Key + Copy + Owned>(rows: [Row<Id>], chosen: [Int]) -> I
   range_list(0, rows.size).sum(index => if chosen.has(index) { rows[index].score } else { 0 })
 }
 
-// Claims only read an id through this and `remembers`, by its row's index. If the id is a variant
-// with one case, the prover can't otherwise tell that equal indexes have the same id.
+// A fold's claims only read an id through this and `remembers`, by its row's index. If the id is a
+// variant with one case, the prover can't otherwise tell that equal indexes have the same id.
 spec fn has_id<Id: Key + Copy + Owned>(rows: [Row<Id>], index: Int, id: Id) -> Bool {
   opaque
 
