@@ -140,7 +140,7 @@ row 41
 A fold that asks takes about as long as one that doesn't.
 
 ## What's proved
-These are claims in outline.stet and proved.stet. They hold for every tree, budget, focus, score, bonus and history, whichever rows are closed, and whether or not you ask for neighbors. They say nothing about the answer to a call that panics. The package proves them for ids of Int, or of Text for a repeated frame and for `hidden_hits`.
+These are claims in outline.stet and proved.stet. They hold for every tree, budget, focus, score, bonus and history, whichever rows are closed, and whether or not you ask for neighbors. They say nothing about the answer to a call that panics. The package proves them for ids of Int and of Text, or just of Text for a repeated frame.
 
 For your own type of id, your program proves just the claims that it needs. Its proofs can rely on those about the budget, the ancestors, the focus and the counts. Those about neighbors and which rows are chosen use private definitions, so your proofs may not be able to use them.
 

@@ -1,7 +1,7 @@
 #!/bin/sh
 # For each kind of type that an id can have, releases a tool that relies on the package's claims,
 # a web page, and a library with a tool that adds it. Run it from the package's folder after a change
-# to outline.stet or its proofs. It takes about 20 minutes, or name some kinds to try just those.
+# to outline.stet or its proofs. It takes about 35 minutes, or name some kinds to try just those.
 set -eu
 . test/new_project.sh
 . test/programs.sh
