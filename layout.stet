@@ -166,8 +166,8 @@ pub fn lay_out(listing: Listing, shown: [Int], budget: Int) -> List<Line> {
   tail_start = if shown.last() is some(last) { last + 1 } else { 0 }
   tail_count = listing.count(tail_start, listing.depths.size)
 
-  // The last run is the first to get a line, since it's the only one that would otherwise be
-  // counted below a row and not above one.
+  // A run that ends the tree is the first to get a line, since it's the only one that would
+  // otherwise be counted below a row and not above one.
   tail_has_line = tail_count > 0 and shown.size < budget
   var spare = budget - shown.size - Int(tail_has_line)
 

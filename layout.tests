@@ -28,13 +28,21 @@ test "where nothing is hidden there's no summary" {
   expect lay_out(listing_of([]), [], 5) == []
 }
 
-test "spare lines go to the last run, and then to the others from the top" {
+test "spare lines go to a run that ends the tree, and then to the others from the top" {
   expect lay_out(listing_of(depths), [1, 4, 6], 5) == [
     :summary(first: 0, count: 1, depth: 0),
     :row(index: 1, depth: 0),
     :crowded(index: 4, depth: 1, above: 2, below: 0),
     :crowded(index: 6, depth: 2, above: 1, below: 0),
     :summary(first: 7, count: 2, depth: 1),
+  ]
+}
+
+test "if no run ends the tree, spare lines go to the runs from the top" {
+  expect lay_out(listing_of([0, 0, 1, 1]), [1, 3], 3) == [
+    :summary(first: 0, count: 1, depth: 0),
+    :row(index: 1, depth: 0),
+    :crowded(index: 3, depth: 1, above: 1, below: 0),
   ]
 }
 

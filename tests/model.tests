@@ -98,8 +98,8 @@ fn plain_lines(rows: [Row<Int>], is_shown: [Bool]) -> List<Line> {
   lines
 }
 
-// The lines for a set of rows. If its summaries don't all fit, the last run's is the last to go,
-// and the others go from the bottom up.
+// The lines for a set of rows. If its summaries don't all fit, they go from the bottom up, except
+// that one for a run that ends the tree is the last to go.
 fn fitted_lines(rows: [Row<Int>], is_shown: [Bool], budget: Int) -> List<Line> {
   var lines = plain_lines(rows, is_shown)
   while lines.size > budget {
