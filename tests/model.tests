@@ -269,6 +269,14 @@ fn best_crowded_set(frame: Frame, history: History) -> List<Bool> {
   is_shown
 }
 
+fn fold(edit viewport: Viewport<Int>, frame: Frame) -> List<Line> {
+  viewport.fold(frame.rows, frame.budget, frame.focus, frame.show_neighbors)
+}
+
+fn shown_rows(frame: Frame, lines: [Line]) -> List<Row<Int>> {
+  lines.filter_map(line => line.shown_row()).map(index => frame.rows[index])
+}
+
 // Reads the lines as a user would, and returns which rows they show.
 fn expect_rules(frame: Frame, lines: [Line]) -> List<Bool> {
   var is_shown = List<Bool>()
@@ -309,12 +317,24 @@ fn expect_rules(frame: Frame, lines: [Line]) -> List<Bool> {
   is_shown
 }
 
-fn expect_best(given: Frame, history: History, lines: [Line]) {
+// A viewport, and what the models need to know of it.
+data CheckedViewport { viewport: Viewport<Int>, history: History }
+
+fn CheckedViewport.new(bonus: Int) -> CheckedViewport {
+  CheckedViewport { viewport: Viewport<Int>.new(bonus), history: History { bonus } }
+}
+
+// Folds the frame, expects the lines that the models give, and returns them.
+fn CheckedViewport.expect_best(edit self, given: Frame) -> List<Line> {
+  lines = fold(edit @viewport, given)
   _ = expect_rules(given, lines)
   frame = settled(given)
-  best = best_set_by_jumps(frame, history) else best_crowded_set(frame, history)
-  if frame.rows.size <= 10 { expect best == best_set(frame, history) }
+  best = best_set_by_jumps(frame, @history) else best_crowded_set(frame, @history)
+  if frame.rows.size <= 10 { expect best == best_set(frame, @history) }
   expect lines == fitted_lines(frame.rows, best, frame.budget)
+
+  @history.ids = shown_rows(given, lines).map(row => row.id)
+  lines
 }
 
 // Every way to arrange this many rows, as their depths.
@@ -327,71 +347,47 @@ fn all_shapes(size: Int) -> List<List<Int>> {
 
 expect all_shapes(6).size == 132
 
-test "every small tree gets the best fold, for every budget and focus" {
-  set_time_limit(120s)
+// A frame of this shape for every budget and focus, each with random scores. `closed_bits` has a
+// bit for each row that's closed.
+fn all_frames(edit rng: random.Rng, shape: [Int], closed_bits: Int) -> List<Frame> {
+  var frames = List<Frame>()
+  for budget in 1..=shape.size {
+    for focus in 0..=shape.size {
+      rows = List.filled_by(shape.size, id => {
+        is_closed = ((closed_bits >> id) & 1) == 1
+        Row { id, depth: shape[id], score: rng.between(-2, 6), is_closed }
+      })
 
-  size = each(1..=7)
-  show_neighbors = each(false, true)
+      frames.push(Frame { rows, budget, focus: if focus < shape.size { focus } else { none } })
+    }
+  }
+
+  frames
+}
+
+fn expect_best_for_every_tree(size: Int, closes_rows: Bool, show_neighbors: Bool) {
   var rng = random.new(size)
+  ways_to_close = if closes_rows { 1 << size } else { 1 }
   for shape in all_shapes(size) {
-    for budget in 1..=size {
-      for focus in 0..=size {
-        scores = List.filled_by(size, _ => rng.between(-2, 6))
-        rows = List.filled_by(size, id => Row { id, depth: shape[id], score: scores[id] })
-        frame = Frame {
-          rows,
-          budget,
-          focus: if focus < size { focus } else { none },
-          show_neighbors,
-        }
-
-        var viewport = Viewport<Int>.new(bonus: 3)
-        expect_best(
-          frame,
-          History { bonus: 3 },
-          viewport.fold(rows, budget, frame.focus, show_neighbors),
-        )
+    for closed_bits in 0..ways_to_close {
+      for frame in all_frames(edit rng, shape, closed_bits) {
+        var checked = CheckedViewport(bonus: 3)
+        _ = checked.expect_best(Frame { ..frame, show_neighbors })
       }
     }
   }
 }
 
+test "every small tree gets the best fold, for every budget and focus" {
+  set_time_limit(120s)
+
+  expect_best_for_every_tree(each(1..=7), closes_rows: false, show_neighbors: each(false, true))
+}
+
 test "every small tree gets the best fold, whichever rows are closed" {
   set_time_limit(120s)
 
-  size = each(1..=5)
-  show_neighbors = each(false, true)
-  var rng = random.new(size)
-  for shape in all_shapes(size) {
-    for marks in 0..1 << size {
-      for budget in 1..=size {
-        for focus in 0..=size {
-          rows = List.filled_by(size, id => {
-            Row {
-              id,
-              depth: shape[id],
-              score: rng.between(-2, 6),
-              is_closed: ((marks >> id) & 1) == 1,
-            }
-          })
-
-          frame = Frame {
-            rows,
-            budget,
-            focus: if focus < size { focus } else { none },
-            show_neighbors,
-          }
-
-          var viewport = Viewport<Int>.new(bonus: 3)
-          expect_best(
-            frame,
-            History { bonus: 3 },
-            viewport.fold(rows, budget, frame.focus, show_neighbors),
-          )
-        }
-      }
-    }
-  }
+  expect_best_for_every_tree(each(1..=5), closes_rows: true, show_neighbors: each(false, true))
 }
 
 // Ids come from a small pool, so that rows move, leave and come back between frames.
@@ -407,13 +403,11 @@ fn random_frame(edit rng: random.Rng, size: Size, scores_from: Int) -> Frame {
 }
 
 test "each frame gets the best fold, given what the last one showed" (seed: Int, bonus: u8) {
-  var rng = random.new(seed), viewport = Viewport<Int>.new(bonus), history = History { bonus }
+  var rng = random.new(seed), checked = CheckedViewport(bonus)
   for _ in 0..4 {
     size = rng.between(6, 10)
     frame = random_frame(edit rng, size, scores_from: -3)
-    lines = viewport.fold(frame.rows, frame.budget, frame.focus)
-    expect_best(frame, history, lines)
-    history.ids = lines.filter_map(line => line.shown_row()).map(index => frame.rows[index].id)
+    _ = checked.expect_best(frame)
   }
 }
 
@@ -421,13 +415,10 @@ test "a tall display gets the best fold too" (seed: Int, bonus: u8) {
   set_time_limit(120s)
 
   // A small bonus is often tied with.
-  var history = History { bonus: bonus % 4 }
-  var rng = random.new(seed), viewport = Viewport<Int>.new(history.bonus)
+  var rng = random.new(seed), checked = CheckedViewport(bonus % 4)
   for (size, budget) in [(300, 50), (200, 20), (160, rng.between(60, 140))] {
     frame = Frame { ..random_frame(edit rng, size, scores_from: -3), budget }
-    lines = viewport.fold(frame.rows, frame.budget, frame.focus)
-    expect_best(frame, history, lines)
-    history.ids = lines.filter_map(line => line.shown_row()).map(index => frame.rows[index].id)
+    _ = checked.expect_best(frame)
   }
 }
 
@@ -447,13 +438,10 @@ fn crowded_frame(edit rng: random.Rng, levels: Int) -> Frame {
 test "a crowded display gets the best fold too" (seed: Int, bonus: u8) {
   set_time_limit(120s)
 
-  var history = History { bonus: bonus % 4 }
-  var rng = random.new(seed), viewport = Viewport<Int>.new(history.bonus)
+  var rng = random.new(seed), checked = CheckedViewport(bonus % 4)
   for levels in [3, 4, 12, rng.between(12, 40)] {
     frame = crowded_frame(edit rng, levels)
-    lines = viewport.fold(frame.rows, frame.budget, frame.focus)
-    expect_best(frame, history, lines)
-    history.ids = lines.filter_map(line => line.shown_row()).map(index => frame.rows[index].id)
+    _ = checked.expect_best(frame)
   }
 }
 
@@ -486,8 +474,7 @@ test "each frame gets the best fold as rows close and open, and holds still" (
 ) {
   set_time_limit(120s)
 
-  var history = History { bonus: bonus % 4 }
-  var rng = random.new(seed), viewport = Viewport<Int>.new(history.bonus)
+  var rng = random.new(seed), checked = CheckedViewport(bonus % 4)
   for size in [6, 7, 8, 8, 20, 20, 200] {
     open = if rng.chance(0.3) {
       crowded_frame(edit rng, min(size / 2, 30))
@@ -497,10 +484,8 @@ test "each frame gets the best fold as rows close and open, and holds still" (
 
     for _ in 0..2 {
       frame = with_closed_rows(edit rng, open)
-      lines = viewport.fold(frame.rows, frame.budget, frame.focus)
-      expect_best(frame, history, lines)
-      expect viewport.fold(frame.rows, frame.budget, frame.focus) == lines
-      history.ids = lines.filter_map(line => line.shown_row()).map(index => frame.rows[index].id)
+      lines = checked.expect_best(frame)
+      expect fold(edit checked.viewport, frame) == lines
     }
   }
 }
@@ -512,8 +497,7 @@ test "each frame gets the best fold as the focus walks and asks for neighbors, a
   set_time_limit(120s)
 
   var rng = random.new(seed)
-  var history = History { bonus: if rng.chance(0.5) { bonus % 4 } else { bonus } }
-  var viewport = Viewport<Int>.new(history.bonus)
+  var checked = CheckedViewport(if rng.chance(0.5) { bonus % 4 } else { bonus })
   for size in [7, 8, 20, 20, 100] {
     var frame = if rng.chance(0.4) {
       // These budgets are on both sides of the one that makes room for the neighbors.
@@ -527,17 +511,15 @@ test "each frame gets the best fold as the focus walks and asks for neighbors, a
     if rng.chance(0.5) { frame = with_closed_rows(edit rng, frame) }
     for _ in 0..3 {
       frame.show_neighbors = rng.chance(0.8)
-      lines = viewport.fold(frame.rows, frame.budget, frame.focus, frame.show_neighbors)
-      expect_best(frame, history, lines)
-      expect viewport.fold(frame.rows, frame.budget, frame.focus, frame.show_neighbors) == lines
-      history.ids = lines.filter_map(line => line.shown_row()).map(index => frame.rows[index].id)
+      lines = checked.expect_best(frame)
+      expect fold(edit checked.viewport, frame) == lines
       frame.focus = frame.focus.map(index => (index + 1) % frame.rows.size)
     }
   }
 }
 
 fn shown_score(frame: Frame, lines: [Line]) -> Int {
-  lines.filter_map(line => line.shown_row()).sum(index => frame.rows[index].score)
+  shown_rows(frame, lines).sum(row => row.score)
 }
 
 test "after idle rows, the scores are as high as a new viewport's" (seed: Int, bonus: Size) {
@@ -549,10 +531,9 @@ test "after idle rows, the scores are as high as a new viewport's" (seed: Int, b
     }
 
     var fresh = Viewport<Int>.new(bonus)
-    lines = viewport.fold(frame.rows, frame.budget, frame.focus)
-    expect shown_score(frame, lines)
-      == shown_score(frame, fresh.fold(frame.rows, frame.budget, frame.focus))
-    seen = lines.filter_map(line => line.shown_row()).map(index => frame.rows[index].id)
+    lines = fold(edit viewport, frame)
+    expect shown_score(frame, lines) == shown_score(frame, fold(edit fresh, frame))
+    seen = shown_rows(frame, lines).map(row => row.id)
   }
 }
 
@@ -560,16 +541,16 @@ test "a repeated frame holds still, whatever came before it" (seed: Int, bonus: 
   var rng = random.new(seed), viewport = Viewport<Int>.new(bonus % 8)
   for _ in 0..6 {
     frame = any_frame(edit rng)
-    lines = viewport.fold(frame.rows, frame.budget, frame.focus)
-    expect viewport.fold(frame.rows, frame.budget, frame.focus) == lines
+    lines = fold(edit viewport, frame)
+    expect fold(edit viewport, frame) == lines
   }
 }
 
 test "a larger tree keeps the rules, fills its lines and holds still" (seed: Int, bonus: u8) {
   var rng = random.new(seed), viewport = Viewport<Int>.new(bonus)
   frame = random_frame(edit rng, 300, scores_from: 0)
-  lines = viewport.fold(frame.rows, frame.budget, frame.focus)
+  lines = fold(edit viewport, frame)
   _ = expect_rules(frame, lines)
   expect lines.size == frame.budget
-  expect viewport.fold(frame.rows, frame.budget, frame.focus) == lines
+  expect fold(edit viewport, frame) == lines
 }
