@@ -1,6 +1,6 @@
 // Chooses the rows to show.
 
-part proofs/selection, proofs/crowded, proofs/neighbors
+part proofs/counting, proofs/selection, proofs/crowded, proofs/neighbors, proofs/waste
 
 import ./layout
 import ./search { Plan, Problem, Value }
@@ -167,7 +167,7 @@ pub fn choose_rows(
       layout.lines_taken(path, 0, depths.size) <= layout.lines_taken(rival, 0, depths.size)
     }
   } by {
-    lone_rows_take_no_line(path, rival, depths.size, depths.size)
+    another_row_never_saves_a_line(path, rival, depths.size)
   }
 
   shown

@@ -2,63 +2,6 @@
 
 part of selection
 
-spec fn adds_lone_rows(shown: [Int], path: [Int], size: Int) -> Bool {
-  every row in 0..size {
-    if path.has(row) {
-      shown.has(row)
-    } else {
-      not shown.has(row) or layout.is_lone(path, size, row)
-    }
-  }
-}
-
-proof fn count_is_size(shown: [Int], size: Int) {
-  require size >= 0 and tree.are_rows_in_order(shown, size)
-  claim layout.count_shown(shown, 0, size) == shown.size
-  decreases size
-
-  if size > 0 {
-    spec rest = if shown.last() == size - 1 { shown[..shown.size - 1] } else { shown }
-    count_is_size(rest, size - 1)
-    prove every row in 0..size - 1 { rest.has(row) == shown.has(row) }
-  }
-}
-
-// Whether the row takes a line that it wouldn't if only the path were shown.
-spec fn adds_line(path: [Int], shown: [Int], row: Int) -> Bool {
-  (shown.has(row) or not layout.follows_hidden(shown, row))
-    and not path.has(row)
-    and layout.follows_hidden(path, row)
-}
-
-// Any other row adds a line, either for itself or for the row below it.
-proof fn lone_rows_take_no_line(path: [Int], shown: [Int], size: Int, end: Int) {
-  require 0 <= end <= size, every row in path { shown.has(row) }
-  claim layout.lines_taken(path, 0, end) <= layout.lines_taken(shown, 0, end)
-  claim (layout.lines_taken(path, 0, end) == layout.lines_taken(shown, 0, end))
-    == every row in 0..end { not adds_line(path, shown, row) }
-  claim if end == size {
-    (layout.lines_taken(path, 0, end) == layout.lines_taken(shown, 0, end))
-      == adds_lone_rows(shown, path, size)
-  }
-
-  decreases end
-
-  if end > 0 { lone_rows_take_no_line(path, shown, size, end - 1) }
-}
-
-// A lone row's ancestors are among the row above it and that row's ancestors.
-proof fn lone_rows_have_ancestors(depths: [Int], path: [Int], shown: [Int]) {
-  require has_ancestors(depths, path) and adds_lone_rows(shown, path, depths.size)
-  claim has_ancestors(depths, shown)
-
-  prove every row in 1..depths.size {
-    every above in 0..row - 1 {
-      if tree.is_ancestor(depths, above, row) { tree.is_ancestor(depths, above, row - 1) }
-    }
-  }
-}
-
 // Whether the lone rows that are shown are those above the bar, and the earliest of those that
 // equal it. The bar is 0, and every row that reaches it is shown, unless the display is full.
 spec fn clears_bar(values: [Value], path: [Int], shown: [Int], bar: Int, is_full: Bool) -> Bool {
@@ -108,18 +51,6 @@ proof fn no_greater_surplus(
     prove surplus(values, shown, bar, row)
       == surplus(values, shown, bar, row + 1) + if shown.has(row) { values[row] - bar } else { 0 }
   }
-}
-
-proof fn more_rows_count_more(shown: [Int], rival: [Int], extra: Int, end: Int) {
-  require end >= 0 and extra >= 0 and rival.has(extra) and not shown.has(extra)
-  require every row in 0..end {
-    if shown.has(row) { rival.has(row) }
-  }
-
-  claim layout.count_shown(rival, 0, end) >= layout.count_shown(shown, 0, end) + Int(extra < end)
-  decreases end
-
-  if end > 0 { more_rows_count_more(shown, rival, extra, end - 1) }
 }
 
 proof fn best_lone_rows_win(
@@ -194,7 +125,7 @@ proof fn picked_rows_are_best(
   }
 
   count_is_size(shown, size)
-  lone_rows_take_no_line(path, shown, size, size)
+  only_lone_rows_add_no_line(path, shown, size)
   lone_rows_have_ancestors(depths, path, shown)
 
   spec bar = best_left_out(values, path, shown, size)
@@ -209,7 +140,8 @@ proof fn picked_rows_are_best(
       wins(values, shown, rival)
     }
   } by {
-    lone_rows_take_no_line(path, rival, size, size)
+    another_row_never_saves_a_line(path, rival, size)
+    only_lone_rows_add_no_line(path, rival, size)
     best_lone_rows_win(values, path, shown, rival, bar, is_full)
   }
 }
@@ -235,48 +167,4 @@ spec fn best_left_out(values: [Value], path: [Int], shown: [Int], end: Int) -> I
   } else {
     rest
   }
-}
-
-// A row that has a summary to itself could have taken that line, so it must be worth less than
-// nothing.
-pub proof fn summarized_row_is_a_loss(
-  depths: [Int],
-  values: [Value],
-  budget: Int,
-  focus: Int?,
-  neighbors: [Int],
-  shown: [Int],
-  row: Int,
-) {
-  spec size = depths.size
-  spec crowding = layout.crowding(shown, size, budget)
-
-  // The limit is that of any list in code. It makes `more`, below, one of the rivals.
-  require values.size == size <= 1 << 48
-  require tree.are_rows_in_order(shown, size) and shown.size < budget
-  require layout.is_lone(shown, size, row)
-    and is_allowed(shown, depths, budget, focus, neighbors, crowding)
-  require every rival: List<Int> {
-    if is_allowed(rival, depths, budget, focus, neighbors, crowding) { wins(values, shown, rival) }
-  }
-
-  claim values[row] < 0
-
-  spec more = shown + [row]
-  count_is_size(shown, size)
-  lone_rows_take_no_line(shown, more, size, size)
-  lone_rows_have_ancestors(depths, shown, more)
-  prove every end in 0..=size {
-    layout.count_shown(more, 0, end) == layout.count_shown(shown, 0, end) + Int(end > row)
-  }
-
-  proof sum_differs_at(
-    range_list(0, size),
-    row,
-    index => if more.has(index) { values[index] } else { 0 },
-    index => if shown.has(index) { values[index] } else { 0 },
-  )
-
-  // Showing the row too is allowed, and would win a tie, so it can only lose by a lower total.
-  prove wins(values, shown, more)
 }

@@ -12,7 +12,7 @@ spec fn is_span(depths: [Int], shown: [Int], first: Int, last: Int) -> Bool {
     }
 }
 
-// Another row never saves a line.
+// Whichever of the two has all of the other's rows takes at least as many lines.
 proof fn compare_with_span(depths: [Int], shown: [Int], first: Int, last: Int) {
   spec size = depths.size
 
@@ -34,9 +34,8 @@ proof fn compare_with_span(depths: [Int], shown: [Int], first: Int, last: Int) {
       and span.has(row) == tree.leads_to_span(depths, row, first, last)
   }
 
-  // Whichever of the two has all of the other's rows takes at least as many lines.
-  if every row in span { shown.has(row) } { lone_rows_take_no_line(span, shown, size, size) }
-  if every row in shown { span.has(row) } { lone_rows_take_no_line(shown, span, size, size) }
+  if every row in span { shown.has(row) } { another_row_never_saves_a_line(span, shown, size) }
+  if every row in shown { span.has(row) } { another_row_never_saves_a_line(shown, span, size) }
 }
 
 proof fn span_has_ancestors(depths: [Int], shown: [Int], first: Int, last: Int) {

@@ -181,7 +181,7 @@ proof fn walk_is_best(problem: Problem, shown: [Int], spare: Int) {
     }
   }
 
-  // The required alone fits and gains nothing, so the best total is a real one.
+  // The required rows fit by themselves and gain nothing, so the best total is a real one.
   prove is_candidate(problem, problem.required)
   add_required_back(problem, problem.required, 0)
   none_gains_more(problem, problem.required, 0, spare)
@@ -207,40 +207,5 @@ proof fn walk_is_best(problem: Problem, shown: [Int], spare: Int) {
         tie_goes_to_walk(problem, shown, rival, 0, spare, first)
       }
     }
-  }
-}
-
-// If no row is worth less than nothing, a spare line could always show the first hidden row.
-pub proof fn best_rows_fill_the_budget(
-  depths: [Int],
-  values: [Value],
-  budget: Int,
-  focus: Int?,
-  neighbors: [Int],
-  shown: [Int],
-) {
-  spec size = depths.size
-
-  require values.size == size and shown.size <= budget < size <= 1 << 48
-  require tree.are_rows_in_order(shown, size)
-    and is_allowed(shown, depths, budget, focus, neighbors, 0)
-  require every value in values { value >= 0 }
-  require every rival: List<Int> {
-    if is_allowed(rival, depths, budget, focus, neighbors, 0) { wins(values, shown, rival) }
-  }
-
-  claim layout.lines_taken(shown, 0, size) == budget
-
-  if range_list(0, size).find_where(row => not shown.has(row)) is some(first) {
-    spec more = shown + [first]
-    prove every above in 0..first { shown.has(above) }
-    prove has_ancestors(depths, more)
-    prove every end in 0..=size {
-      layout.lines_taken(more, 0, end) <= layout.lines_taken(shown, 0, end) + Int(end > first + 1)
-    }
-
-    prove total(values, more, 0) >= total(values, shown, 0)
-    prove not wins(values, shown, more)
-    prove not is_allowed(more, depths, budget, focus, neighbors, 0)
   }
 }
