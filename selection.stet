@@ -14,9 +14,15 @@ pub spec fn has_ancestors(depths: [Int], shown: [Int]) -> Bool {
   }
 }
 
-// The lines that the rows from `first` to `last` take, with their ancestors and every summary.
-spec fn span_lines(depths: [Int], first: Int, last: Int) -> Int {
-  shown = range_list(0, depths.size).filter(row => tree.leads_to_span(depths, row, first, last))
+// A *neighborhood* is the rows in `first..=last`, which are the focus and any neighbors, together
+// with their ancestors. An ancestor that isn't among those rows is an ancestor of the first.
+spec fn is_in_neighborhood(depths: [Int], row: Int, first: Int, last: Int) -> Bool {
+  first <= row <= last or tree.is_ancestor(depths, row, first)
+}
+
+// The lines that a neighborhood takes, with every summary.
+spec fn neighborhood_lines(depths: [Int], first: Int, last: Int) -> Int {
+  shown = range_list(0, depths.size).filter(row => is_in_neighborhood(depths, row, first, last))
   layout.lines_taken(shown, 0, depths.size)
 }
 
@@ -32,8 +38,8 @@ pub spec fn kept_neighbors(depths: [Int], budget: Int, focus: Int?, show_neighbo
 
   row = focus else return []
   if not (show_neighbors and 0 <= row < depths.size and depths[row] < budget) { return [] }
-  keeps_after = row + 1 < depths.size and span_lines(depths, row, row + 1) <= budget
-  keeps_before = row > 0 and span_lines(depths, row - 1, row + Int(keeps_after)) <= budget
+  keeps_after = row + 1 < depths.size and neighborhood_lines(depths, row, row + 1) <= budget
+  keeps_before = row > 0 and neighborhood_lines(depths, row - 1, row + Int(keeps_after)) <= budget
   (if keeps_before { [row - 1] } else { [] }) + (if keeps_after { [row + 1] } else { [] })
 }
 
@@ -189,8 +195,8 @@ fn with_neighbors(depths: [Int], path: [Int], budget: Int) -> List<Int> {
   }
 
   focus = path[path.size - 1]
-  proof path_is_a_span(depths, path)
-  proof if focus + 1 < depths.size { span_grows(depths, path, focus, focus) }
+  proof path_is_a_neighborhood(depths, path)
+  proof if focus + 1 < depths.size { neighborhood_grows(depths, path, focus, focus) }
 
   // A row's ancestors are all on the path to the row just above it. So the row after the focus
   // brings no others with it, and the path to the row before has all of the focus's.
@@ -199,17 +205,19 @@ fn with_neighbors(depths: [Int], path: [Int], budget: Int) -> List<Int> {
   after: List<Int> = if keeps_after { [focus + 1] } else { [] }
   if focus > 0 {
     before = tree.path_to(depths, focus - 1)
-    proof span_grows(depths, before, focus - 1, focus - 1)
-    proof if keeps_after { span_grows(depths, before + [focus], focus - 1, focus) }
+    proof neighborhood_grows(depths, before, focus - 1, focus - 1)
+    proof if keeps_after {
+      neighborhood_grows(depths, before + [focus], focus - 1, focus)
+    }
 
     with_before = before + [focus] + after
     if layout.lines_needed(with_before, depths.size) <= budget {
-      proof span_adds_neighbors(depths, path, neighbors, with_before, focus)
+      proof neighborhood_adds_neighbors(depths, path, neighbors, with_before, focus)
       return with_before
     }
   }
 
-  proof span_adds_neighbors(depths, path, neighbors, path + after, focus)
+  proof neighborhood_adds_neighbors(depths, path, neighbors, path + after, focus)
   path + after
 }
 

@@ -24,12 +24,6 @@ pub spec fn is_path(depths: [Int], path: [Int]) -> Bool {
   }
 }
 
-// Whether the row is one of those from `first` to `last`, or an ancestor of one. An ancestor that
-// isn't among them is an ancestor of the first.
-pub spec fn leads_to_span(depths: [Int], row: Int, first: Int, last: Int) -> Bool {
-  first <= row <= last or is_ancestor(depths, row, first)
-}
-
 // Whether these are the indexes of rows before `end`, from top to bottom, with none repeated.
 pub spec fn are_rows_in_order(indexes: [Int], end: Int) -> Bool {
   every i, index in indexes {
