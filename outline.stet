@@ -55,17 +55,17 @@ Refusal is Shown {
 }
 
 // A display that a tree is folded into, again and again. It remembers which rows it showed last.
-pub type Viewport<Id: Key + Copy + Owned> { bonus: Int, shown: Set<Id> } where bonus >= 0
+pub type Viewport<Id: Key + Copy + Owned> { bonus: Int, shown_ids: Set<Id> } where bonus >= 0
 
 // A row that the last fold showed has the bonus added to its score, if that's above 0, so that
 // small changes in the scores don't make rows come and go. A rival has to beat the bonus, and not
 // just equal it. It panics if the bonus is negative, which could make rows alternate forever.
 pub fn Viewport.new(bonus: Int) -> Viewport<Id> {
-  claim result.bonus == bonus and result.shown.is_empty()
+  claim result.bonus == bonus and result.shown_ids.is_empty()
 
   // A failure or a `require` would have to be dealt with even by callers whose bonus is good.
   if bonus < 0 { panic("a viewport's bonus can't be negative: {bonus}") }
-  Viewport { bonus, shown: Set() }
+  Viewport { bonus, shown_ids: Set() }
 }
 
 // The focus, if there's a line for it and for each of its ancestors.
@@ -159,11 +159,11 @@ spec fn has_id<Id: Key + Copy + Owned>(rows: [Row<Id>], index: Int, id: Id) -> B
 spec fn Viewport.remembers(self, rows: [Row<Id>], index: Int) -> Bool {
   opaque
 
-  0 <= index < rows.size and @shown.position(rows[index].id) is not none
+  0 <= index < rows.size and @shown_ids.position(rows[index].id) is not none
 }
 
 // How many of the rows at these indexes were shown last time.
-spec fn Viewport.kept(self, rows: [Row<Id>], chosen: [Int]) -> Int {
+spec fn Viewport.shown_again(self, rows: [Row<Id>], chosen: [Int]) -> Int {
   range_list(0, rows.size).count(index => chosen.has(index) and @remembers(rows, index))
 }
 
@@ -307,14 +307,14 @@ pub fn Viewport.fold(
     )
   }
 
-  // No other choice is worth more, and one that keeps more of the last fold's rows is worth less.
+  // No other choice is worth more, and one that shows more of the last fold's rows is worth less.
   claim if succeeds and listed.size > budget {
     chosen = chosen_in(result, closing)
     crowding = layout.crowding(chosen, listed.size, budget)
     every rival: List<Int> {
       if selection.is_allowed(rival, listed_depths, budget, listed_focus, neighbors, crowding) {
         before.worth(listed, rival) <= before.worth(listed, chosen)
-          and if before.kept(listed, rival) > before.kept(listed, chosen) {
+          and if before.shown_again(listed, rival) > before.shown_again(listed, chosen) {
             before.worth(listed, rival) < before.worth(listed, chosen)
           }
       }
@@ -328,7 +328,7 @@ pub fn Viewport.fold(
     every rival: List<Int> {
       if selection.is_allowed(rival, listed_depths, budget, listed_focus, neighbors, crowding)
           and before.worth(listed, rival) == before.worth(listed, chosen)
-          and before.kept(listed, rival) == before.kept(listed, chosen) {
+          and before.shown_again(listed, rival) == before.shown_again(listed, chosen) {
         selection.is_earliest(chosen, rival, listed.size)
       }
     }
@@ -396,7 +396,7 @@ pub fn Viewport.fold(
   claim @bonus == old @bonus
   claim if succeeds {
     every id: Id {
-      @shown.has(id)
+      @shown_ids.has(id)
         == any index in 0..rows.size { has_id(rows, index, id) and layout.shows(result, index) }
     }
   }
@@ -416,46 +416,48 @@ pub fn Viewport.fold(
 
   // The choice is made in the tree that the claims speak of.
   prove listing.depths == listed_depths and focus_position == listed_focus
-  shown = selection.choose_rows(listing.depths, values, budget, focus_position, show_neighbors)
+  chosen = selection.choose_rows(listing.depths, values, budget, focus_position, show_neighbors)
   prove every rival: List<Int> {
-    if size > budget { ranks_alike(self, listed, values, rival, shown) }
+    if size > budget { ranks_alike(self, listed, values, rival, chosen) }
   } by {
-    totals_rank_by_worth(self, listed, values, rival, shown)
+    totals_rank_by_worth(self, listed, values, rival, chosen)
   }
 
   prove every same: List<Int> {
-    if @showed(listed, same) and @kept(listed, same) <= @kept(listed, shown) {
+    if @showed(listed, same) and @shown_again(listed, same) <= @shown_again(listed, chosen) {
       every index in 0..listed.size {
-        if same.has(index) { shown.has(index) }
+        if same.has(index) { chosen.has(index) }
       }
     }
   }
 
   prove if listed.size > budget and listed.all(row => row.score >= 0) {
-    layout.lines_taken(shown, 0, listed.size) >= budget
+    layout.lines_taken(chosen, 0, listed.size) >= budget
   } by {
-    if layout.lines_taken(shown, 0, listed.size) <= budget {
+    if layout.lines_taken(chosen, 0, listed.size) <= budget {
       selection.best_rows_fill_the_budget(
-        listing.depths, values, budget, focus_position, neighbors, shown,
+        listing.depths, values, budget, focus_position, neighbors, chosen,
       )
     }
   }
 
   prove every index in 0..listed.size {
-    if layout.is_lone(shown, listed.size, index) and shown.size < budget { listed[index].score < 0 }
+    if layout.is_lone(chosen, listed.size, index) and chosen.size < budget {
+      listed[index].score < 0
+    }
   } by {
     if listed.size > budget {
       selection.summarized_row_is_a_loss(
-        listing.depths, values, budget, focus_position, neighbors, shown, index,
+        listing.depths, values, budget, focus_position, neighbors, chosen, index,
       )
     }
   }
 
-  @shown = ids_at(rows, listing, shown)
-  lines = layout.lay_out(listing, shown, budget)
+  @shown_ids = ids_at(rows, listing, chosen)
+  lines = layout.lay_out(listing, chosen, budget)
 
   // This carries what's known about the chosen rows over to the lines.
-  proof lines_show_the_choice(closing, listing.depths, shown, lines)
+  proof lines_show_the_choice(closing, listing.depths, chosen, lines)
   proof selection.neighbors_that_fit_are_kept(
     listed_depths,
     budget,
@@ -570,7 +572,7 @@ fn Viewport.was_shown(self, rows: [Row<Id>], index: Int) -> Bool {
   require 0 <= index < rows.size
   claim result == @remembers(rows, index)
 
-  @shown.has(rows[index].id)
+  @shown_ids.has(rows[index].id)
 }
 
 // Returns the rows' depths, and whether any row is marked as closed, in one pass.

@@ -68,17 +68,17 @@ proof fn listing_has_listed_rows<Id: Key + Copy + Owned>(
   listed_rows_are_at_starts(rows, closing)
 }
 
-proof fn lines_show_the_choice(closing: Closing, depths: [Int], shown: [Int], lines: [Line]) {
-  require closing.lists(depths) and tree.are_rows_in_order(shown, depths.size)
-  require selection.has_ancestors(depths, shown)
-  require layout.shown_rows(lines) == shown.map(position => closing.start(position))
-  claim chosen_in(lines, closing) == shown
+proof fn lines_show_the_choice(closing: Closing, depths: [Int], chosen: [Int], lines: [Line]) {
+  require closing.lists(depths) and tree.are_rows_in_order(chosen, depths.size)
+  require selection.has_ancestors(depths, chosen)
+  require layout.shown_rows(lines) == chosen.map(position => closing.start(position))
+  claim chosen_in(lines, closing) == chosen
   claim every index: Int {
     layout.shows(lines, index) == layout.shown_rows(lines).has(index)
   }
 
   claim every index in 0..closing.depths.size {
-    layout.shows(lines, index) == (closing.is_listed(index) and shown.has(closing.position(index)))
+    layout.shows(lines, index) == (closing.is_listed(index) and chosen.has(closing.position(index)))
   }
 
   claim every line in lines {
@@ -89,7 +89,7 @@ proof fn lines_show_the_choice(closing: Closing, depths: [Int], shown: [Int], li
     }
   }
 
-  prove every position in shown {
+  prove every position in chosen {
     closing.is_listed(closing.start(position))
       and closing.position(closing.start(position)) == position
   } by {
@@ -97,7 +97,7 @@ proof fn lines_show_the_choice(closing: Closing, depths: [Int], shown: [Int], li
   }
 
   prove every index in 0..closing.depths.size {
-    layout.shows(lines, index) == (closing.is_listed(index) and shown.has(closing.position(index)))
+    layout.shows(lines, index) == (closing.is_listed(index) and chosen.has(closing.position(index)))
   } by {
     if closing.is_listed(index) { listed_row_is_a_start(closing, index) }
   }
@@ -159,7 +159,7 @@ internal proof fn listed_rows_are_remembered<Id: Key + Copy + Owned>(
   require closing.depths.size == rows.size and rows.all_distinct(row => row.id)
   require every line in lines { layout.is_true_to(line, closing) }
   require every id: Id {
-    viewport.shown.has(id)
+    viewport.shown_ids.has(id)
       == any index in 0..rows.size { has_id(rows, index, id) and layout.shows(lines, index) }
   }
 
@@ -167,7 +167,8 @@ internal proof fn listed_rows_are_remembered<Id: Key + Copy + Owned>(
 
   listed_rows_are_at_starts(rows, closing)
   prove every index, row in rows {
-    has_id(rows, index, row.id) and viewport.remembers(rows, index) == viewport.shown.has(row.id)
+    has_id(rows, index, row.id)
+      and viewport.remembers(rows, index) == viewport.shown_ids.has(row.id)
   }
 
   prove every index in 0..rows.size {

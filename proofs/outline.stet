@@ -1,4 +1,4 @@
-// Why comparing totals of values compares worths first, and then the numbers of rows that are kept.
+// Why comparing totals of values compares worths first, and then how many rows are shown again.
 
 part of outline
 
@@ -20,7 +20,7 @@ proof fn total_is_scaled<Id: Key + Copy + Owned>(
 ) {
   require viewport.has_values(rows, values)
   claim selection.total(values, chosen, 0)
-    == viewport.worth(rows, chosen) * (rows.size + 1) + viewport.kept(rows, chosen)
+    == viewport.worth(rows, chosen) * (rows.size + 1) + viewport.shown_again(rows, chosen)
 
   total_is_scaled_up_to(viewport, rows, values, chosen, rows.size)
 }
@@ -37,13 +37,13 @@ proof fn total_is_scaled_up_to<Id: Key + Copy + Owned>(
 
   spec done = range_list(0, end)
   spec score = done.sum(index => if chosen.has(index) { rows[index].score } else { 0 })
-  spec kept = done.count(index => chosen.has(index) and viewport.remembers(rows, index))
+  spec shown_again = done.count(index => chosen.has(index) and viewport.remembers(rows, index))
   spec bonuses = done.count(index => {
     chosen.has(index) and viewport.remembers(rows, index) and rows[index].score > 0
   })
 
   claim done.sum(index => if chosen.has(index) { values[index] } else { 0 })
-    == (score + viewport.bonus * bonuses) * (rows.size + 1) + kept
+    == (score + viewport.bonus * bonuses) * (rows.size + 1) + shown_again
 
   decreases end
 
@@ -62,7 +62,8 @@ proof fn total_is_scaled_up_to<Id: Key + Copy + Owned>(
   }
 }
 
-// Whether a total that's no higher means a lower worth, or the same worth with no more rows kept.
+// Whether a total that's no higher means a lower worth, or the same worth with no more rows shown
+// again.
 spec fn ranks_alike<Id: Key + Copy + Owned>(
   viewport: Viewport<Id>,
   rows: [Row<Id>],
@@ -73,10 +74,10 @@ spec fn ranks_alike<Id: Key + Copy + Owned>(
   (selection.total(values, a, 0) < selection.total(values, b, 0))
       == (viewport.worth(rows, a) < viewport.worth(rows, b)
         or (viewport.worth(rows, a) == viewport.worth(rows, b)
-          and viewport.kept(rows, a) < viewport.kept(rows, b)))
+          and viewport.shown_again(rows, a) < viewport.shown_again(rows, b)))
     and (selection.total(values, a, 0) == selection.total(values, b, 0))
       == (viewport.worth(rows, a) == viewport.worth(rows, b)
-        and viewport.kept(rows, a) == viewport.kept(rows, b))
+        and viewport.shown_again(rows, a) == viewport.shown_again(rows, b))
 }
 
 proof fn totals_rank_by_worth<Id: Key + Copy + Owned>(
@@ -89,18 +90,18 @@ proof fn totals_rank_by_worth<Id: Key + Copy + Owned>(
   require viewport.has_values(rows, values)
   claim ranks_alike(viewport, rows, values, a, b)
 
-  // The number that's kept is less than the scale, so it can't make up for a point of worth.
+  // The number shown again is less than the scale, so it can't make up for a point of worth.
   total_is_scaled(viewport, rows, values, a)
   total_is_scaled(viewport, rows, values, b)
 }
 
 // Whether a viewport would choose these rows over the rival: by worth, then by the rows that are
-// kept, and then by the earlier rows.
+// shown again, and then by the earlier rows.
 spec fn Viewport.prefers(self, rows: [Row<Id>], chosen: [Int], rival: [Int]) -> Bool {
   @worth(rows, rival) < @worth(rows, chosen)
     or (@worth(rows, rival) == @worth(rows, chosen)
-      and (@kept(rows, rival) < @kept(rows, chosen)
-        or (@kept(rows, rival) == @kept(rows, chosen)
+      and (@shown_again(rows, rival) < @shown_again(rows, chosen)
+        or (@shown_again(rows, rival) == @shown_again(rows, chosen)
           and selection.is_earliest(chosen, rival, rows.size))))
 }
 
@@ -123,14 +124,14 @@ internal proof fn best_rows_stay_best<Id: Key + Copy + Owned>(
   scaling_keeps_order(lead_before, lead_after, before.bonus)
 
   // So it can only tie, and to win the tie it has to keep all of the first choice's rows.
-  prove after.kept(rows, first) <= after.kept(rows, second)
+  prove after.shown_again(rows, first) <= after.shown_again(rows, second)
   prove every index in 0..rows.size {
     if first.has(index) { second.has(index) }
   }
 
   // Then it would have tied the first time too, and won with any row that it adds.
   prove lead_after == 0
-  prove before.kept(rows, first) <= before.kept(rows, second)
+  prove before.shown_again(rows, first) <= before.shown_again(rows, second)
   prove selection.is_earliest(first, second, rows.size)
   prove every end in 0..=rows.size {
     every index in 0..end { first.has(index) == second.has(index) }

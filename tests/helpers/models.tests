@@ -13,10 +13,10 @@ pub data History { bonus: Int, ids: List<Int> = [] }
 type Merit = (Int, Int)
 
 fn with_row(merit: Merit, row: Row<Int>, history: History) -> Merit {
-  (worth, kept) = merit
+  (worth, shown_again) = merit
   was_shown = history.ids.has(row.id)
   bonus = if was_shown and row.score > 0 { history.bonus } else { 0 }
-  (worth + row.score + bonus, kept + Int(was_shown))
+  (worth + row.score + bonus, shown_again + Int(was_shown))
 }
 
 fn parent_of(rows: [Row<Int>], index: Int) -> Int? {
