@@ -1,8 +1,6 @@
-const depths: List<Int> = [0, 0, 1, 2, 1, 2, 2, 2, 1]
+import ./tests/helpers/listings { listing_of }
 
-fn listing_of(tree_depths: [Int], closed: [Int] = []) -> Listing {
-  Listing(tree_depths, List.filled_by(tree_depths.size, index => closed.has(index)), none)
-}
+const depths: List<Int> = [0, 0, 1, 2, 1, 2, 2, 2, 1]
 
 test "each hidden run gets one summary, as deep as its shallowest row" {
   expect lines_needed([1, 4, 6], depths.size) == 7

@@ -389,7 +389,7 @@ pub fn Viewport.fold(
   claim if succeeds {
     chosen = chosen_in(result, closing)
     tree.are_rows_in_order(chosen, listed.size)
-      and result == layout.lay_out(listing_of(rows, budget, focus), chosen, budget)
+      and result == layout.lay_out(list_frame(rows, budget, focus), chosen, budget)
   }
 
   // The viewport remembers just the rows that it showed, and keeps its bonus.
@@ -401,7 +401,7 @@ pub fn Viewport.fold(
     }
   }
 
-  listing = listing_of(rows, budget, focus)
+  listing = list_frame(rows, budget, focus)
   proof listing_has_listed_rows(rows, closing, listing.depths)
   proof listed_rows_are_a_tree(closing, listing.depths)
 
@@ -527,7 +527,7 @@ spec fn is_hit<Id: Key + Copy + Owned>(line: Line, rows: [Row<Id>], index: Int) 
 }
 
 // Checks a frame, and lists the rows that aren't inside closed rows.
-fn listing_of<Id: Key + Copy + Owned>(rows: [Row<Id>], budget: Int, focus: Int?) -> Listing
+fn list_frame<Id: Key + Copy + Owned>(rows: [Row<Id>], budget: Int, focus: Int?) -> Listing
     fails Refusal {
   claim if succeeds { result.closing == closing_for(rows, budget, focus) }
   claim if succeeds { budget >= 0 }
