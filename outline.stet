@@ -389,7 +389,7 @@ pub fn Viewport.fold(
   claim if succeeds {
     chosen = chosen_in(result, closing)
     tree.are_rows_in_order(chosen, listed.size)
-      and result == layout.lay_out(list_frame(rows, budget, focus), chosen, budget)
+      and result == layout.lay_out(list_frame(rows, budget, focus).0, chosen, budget)
   }
 
   // The viewport remembers just the rows that it showed, and keeps its bonus.
@@ -401,18 +401,13 @@ pub fn Viewport.fold(
     }
   }
 
-  listing = list_frame(rows, budget, focus)
+  (listing, focus_position) = list_frame(rows, budget, focus)
   proof listing_has_listed_rows(rows, closing, listing.depths)
   proof listed_rows_are_a_tree(closing, listing.depths)
 
   // Rows that fit are all shown, whatever they're worth, so they aren't looked up.
   size = listing.depths.size
   values = if size > budget { @values_of(rows, listing) } else { List.filled(size, Value(0)) }
-  focus_position = if focus is some(index) and rows[index].depth < budget {
-    some(listing.position(index))
-  } else {
-    none
-  }
 
   // The choice is made in the tree that the claims speak of.
   prove listing.depths == listed_depths and focus_position == listed_focus
@@ -526,19 +521,31 @@ spec fn is_hit<Id: Key + Copy + Owned>(line: Line, rows: [Row<Id>], index: Int) 
     and rows[index].score > 0
 }
 
-// Checks a frame, and lists the rows that aren't inside closed rows.
-fn list_frame<Id: Key + Copy + Owned>(rows: [Row<Id>], budget: Int, focus: Int?) -> Listing
+// Checks a frame, and returns the rows that aren't inside closed rows, and the focus's position
+// among them. A focus whose path doesn't fit is dropped here, so the rest of a fold never sees one.
+fn list_frame<Id: Key + Copy + Owned>(rows: [Row<Id>], budget: Int, focus: Int?) -> (Listing, Int?)
     fails Refusal {
-  claim if succeeds { result.closing == closing_for(rows, budget, focus) }
+  spec closing = closing_for(rows, budget, focus)
+  claim if succeeds { result.0.closing == closing }
+  claim if succeeds {
+    result.1 == closing.position_of(fitting_focus(rows, budget, focus))
+  }
+
   claim if succeeds { budget >= 0 }
   claim if succeeds and focus is some(index) { 0 <= index < rows.size }
 
   (depths, has_marks) = shape_of(rows)
   if refusal(depths, budget, focus) is some(reason) { fail reason }
-  if not has_marks { return Listing.whole(depths) }
 
-  fits = focus is some(index) and depths[index] < budget
-  Listing(depths, rows.map(row => row.is_closed), if fits { focus } else { none })
+  focus_that_fits = if focus is some(index) and depths[index] < budget { focus } else { none }
+  listing = if has_marks {
+    Listing(depths, rows.map(row => row.is_closed), focus_that_fits)
+  } else {
+    Listing.whole(depths)
+  }
+
+  focus_position = focus_that_fits.map(index => listing.position(index))
+  (listing, focus_position)
 }
 
 fn ids_at<Id: Key + Copy + Owned>(rows: [Row<Id>], listing: Listing, positions: [Int]) -> Set<Id> {

@@ -33,6 +33,14 @@ test "the best row is shown under its ancestors, between summaries" {
     == [:row(index: 0, depth: 0), :crowded(index: 2, depth: 1, above: 1, below: 3)]
 }
 
+test "a focus whose path doesn't fit is passed over" {
+  depths = [0, 0, 1, 1, 2, 2, 2, 0, 0, 0]
+  scores = [0, 0, 0, 0, 0, -7, 0, 0, 0, 9]
+  rows = List.filled_by(depths.size, id => Row { id, depth: depths[id], score: scores[id] })
+  var viewport = Viewport<Int>.new(bonus: 5)
+  expect viewport.fold(rows, budget: 2, focus: 5) == [:summary(0, 9, 0), :row(9, 0)]
+}
+
 test "a shown row keeps its place until a rival beats its bonus" {
   var viewport = Viewport<Text>.new(bonus: 5)
   expect viewport.show(roots([("a", 10), ("b", 0), ("c", 9)]), 2) == ["a"]

@@ -101,24 +101,24 @@ pub spec fn wins(values: [Value], shown: [Int], rival: [Int]) -> Bool {
       and is_earliest(shown, rival, values.size))
 }
 
-// Returns the indexes of the rows to show, in ascending order.
+// Returns the indexes of the rows to show, in ascending order. If there's a focus, its path fits.
 pub fn choose_rows(
   depths: [Int],
   values: [Value],
   budget: Int,
   focus: Int?,
-  show_neighbors: Bool = false,
+  show_neighbors: Bool,
 ) -> List<Int> {
   spec neighbors = kept_neighbors(depths, budget, focus, show_neighbors)
 
   require values.size == depths.size, budget >= 0
   proved require tree.is_tree(depths)
   proved require search.are_within(values, search.value_limit(depths.size))
-  proved require if focus is some(row) { 0 <= row < depths.size }
+  proved require if focus is some(row) { 0 <= row < depths.size and depths[row] < budget }
   claim result.size <= budget
   claim tree.are_rows_in_order(result, depths.size)
   claim has_ancestors(depths, result)
-  claim if focus is some(row) and depths[row] < budget { result.has(row) }
+  claim if focus is some(row) { result.has(row) }
   claim every row in neighbors { result.has(row) }
   claim if depths.size <= budget {
     every row in 0..depths.size { result.has(row) }
@@ -148,7 +148,7 @@ pub fn choose_rows(
     return all
   }
 
-  path = if focus is some(row) and depths[row] < budget { tree.path_to(depths, row) } else { [] }
+  path = if focus is some(row) { tree.path_to(depths, row) } else { [] }
 
   // Every allowed choice is the path with some more rows.
   prove every rival: List<Int>, crowding: Int {
