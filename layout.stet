@@ -4,21 +4,6 @@ import ./listing { Closing, Listing, spans_are_as_shallow, starts_are_listed, st
 import ./outline { Line }
 import ./tree
 
-// Returns the line's start and end, or none if it reaches outside a tree of this size.
-pub fn span(line: Line, tree_size: Size) -> (Int, Int)? {
-  claim (result is not none) == (0 <= line.start() and line.end() <= tree_size)
-  claim if result is some((first, end)) { first == line.start() and end == line.end() }
-
-  first: i128 = match line {
-    :row(index, _) | :summary(index, _, _) => index
-    :crowded(index, _, above, _) | :closed(index, _, _, above, _) => i128(index) - above
-  }
-
-  end = first + line.hidden_count() + Int(line.shown_row() is not none)
-  if first < 0 or end > tree_size { return none }
-  (Int(first), Int(end))
-}
-
 // Whether the lines account for each of the first `size` rows exactly once, in order.
 pub spec fn covers(lines: [Line], size: Int) -> Bool {
   size == (if lines.is_empty() { 0 } else { lines[lines.size - 1].end() })

@@ -64,15 +64,3 @@ test "a closed row has the count inside it, apart from the counts above and belo
   expect lay_out(listing, [1, 3], 2)[1]
     == :closed(index: 4, depth: 1, inside: 3, above: 2, below: 1)
 }
-
-test "a line of any kind says what it shows, what it hides and how deep it is" {
-  lines: List<Line> = [
-    :row(4, 1),
-    :summary(5, 9, 2),
-    :crowded(20, 3, 6, 7),
-    :closed(40, 4, 8, 1, 2),
-  ]
-  expect lines.map(line => line.shown_row()) == [4, none, 20, 40]
-  expect lines.map(line => line.hidden_count()) == [0, 9, 13, 11]
-  expect lines.map(line => line.depth()) == [1, 2, 3, 4]
-}

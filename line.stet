@@ -70,3 +70,18 @@ pub spec fn Line.inside(self) -> Int {
 pub spec fn Line.is_crowded(self) -> Bool {
   self is :crowded(_, _, _, _) or (self is :closed(_, _, _, above, below) and above + below > 0)
 }
+
+// Returns the line's start and end, or none if it reaches outside a tree of this size.
+fn Line.bounds(self, tree_size: Size) -> (Int, Int)? {
+  claim (result is not none) == (0 <= @start() and @end() <= tree_size)
+  claim if result is some((first, end)) { first == @start() and end == @end() }
+
+  first: i128 = match self {
+    :row(index, _) | :summary(index, _, _) => index
+    :crowded(index, _, above, _) | :closed(index, _, _, above, _) => i128(index) - above
+  }
+
+  end = first + @hidden_count() + Int(@shown_row() is not none)
+  if first < 0 or end > tree_size { return none }
+  (Int(first), Int(end))
+}
