@@ -11,7 +11,7 @@ pub module
 must only panic explicitly
 must terminate
 
-part line, hits, proofs/outline, proofs/closed
+part line, hits, ids, proofs/outline, proofs/closed
 
 import ./layout
 import ./listing {
@@ -144,22 +144,6 @@ internal spec fn chosen_in(lines: [Line], closing: Closing) -> [Int] {
 // The total score of the rows at these indexes.
 spec fn total_score<Id: Key + Copy + Owned>(rows: [Row<Id>], chosen: [Int]) -> Int {
   range_list(0, rows.size).sum(index => if chosen.has(index) { rows[index].score } else { 0 })
-}
-
-// A fold's claims only read an id through this and `remembers`, by its row's index. If the id is a
-// variant with one case, the prover can't otherwise tell that equal indexes have the same id.
-spec fn has_id<Id: Key + Copy + Owned>(rows: [Row<Id>], index: Int, id: Id) -> Bool {
-  opaque
-
-  0 <= index < rows.size and rows[index].id == id
-}
-
-// Whether the last fold showed this row's id. It doesn't use `has`, since the prover can't match a
-// claim's `has` with the code's if the id is `Box<()>`.
-spec fn Viewport.remembers(self, rows: [Row<Id>], index: Int) -> Bool {
-  opaque
-
-  0 <= index < rows.size and @shown_ids.position(rows[index].id) is not none
 }
 
 // How many of the rows at these indexes were shown last time.
@@ -491,40 +475,6 @@ fn list_frame<Id: Key + Copy + Owned>(rows: [Row<Id>], budget: Int, focus: Int?)
 
   focus_position = focus_that_fits.map(index => listing.position(index))
   (listing, focus_position)
-}
-
-fn ids_at<Id: Key + Copy + Owned>(rows: [Row<Id>], listing: Listing, positions: [Int]) -> Set<Id> {
-  proved require listing.closing.depths.size == rows.size
-  proved require tree.are_rows_in_order(positions, listing.depths.size)
-  claim every id: Id {
-    result.has(id) == any index in 0..rows.size {
-      has_id(rows, index, id)
-        and positions.map(position => listing.closing.start(position)).has(index)
-    }
-  }
-
-  // This names the row that each id came from, which can't be told from an id with only one value.
-  prove every position in positions {
-    index = listing.closing.start(position)
-    index < rows.size and positions.map(each => listing.closing.start(each)).has(index)
-  }
-
-  Set.of(positions.map(position => id_at(rows, listing.span(position, rows.size).first)))
-}
-
-// Code only reads an id through this and `was_shown`, so that no other proof has to look at one.
-fn id_at<Id: Key + Copy + Owned>(rows: [Row<Id>], index: Int) -> Id {
-  require 0 <= index < rows.size
-  claim every id: Id { (result == id) == has_id(rows, index, id) }
-
-  rows[index].id
-}
-
-fn Viewport.was_shown(self, rows: [Row<Id>], index: Int) -> Bool {
-  require 0 <= index < rows.size
-  claim result == @remembers(rows, index)
-
-  @shown_ids.has(rows[index].id)
 }
 
 // Returns the rows' depths, and whether any row is marked as closed, in one pass.
