@@ -11,7 +11,7 @@ pub module
 must only panic explicitly
 must terminate
 
-part line, hits, ids, proofs/outline, proofs/closed
+part line, hits, terms, frame, ids, values, proofs/outline, proofs/closed
 
 import ./layout
 import ./listing {
@@ -66,110 +66,6 @@ pub fn Viewport.new(bonus: Int) -> Viewport<Id> {
   // A failure or a `require` would have to be dealt with even by callers whose bonus is good.
   if bonus < 0 { panic("a viewport's bonus can't be negative: {bonus}") }
   Viewport { bonus, shown_ids: Set() }
-}
-
-// The focus, if there's a line for it and for each of its ancestors.
-internal spec fn fitting_focus<Id: Key + Copy + Owned>(
-  rows: [Row<Id>],
-  budget: Int,
-  focus: Int?,
-) -> Int? {
-  if focus is some(index) and 0 <= index < rows.size and rows[index].depth < budget {
-    focus
-  } else {
-    none
-  }
-}
-
-// Which rows are closed in a fold.
-internal spec fn closing_for<Id: Key + Copy + Owned>(
-  rows: [Row<Id>],
-  budget: Int,
-  focus: Int?,
-) -> Closing {
-  closing_of(
-    rows.map(row => row.depth),
-    rows.map(row => row.is_closed),
-    fitting_focus(rows, budget, focus),
-  )
-}
-
-// The highest score of the rows from `first` to `last`.
-spec fn top_score<Id: Key + Copy + Owned>(rows: [Row<Id>], first: Int, last: Int) -> Int {
-  require 0 <= first <= last < rows.size
-  claim every index in first..=last { rows[index].score <= result }
-  claim any index in first..=last { rows[index].score == result }
-  decreases last
-
-  if first == last {
-    rows[last].score
-  } else {
-    max(top_score(rows, first, last - 1), rows[last].score)
-  }
-}
-
-// The row as it counts in a fold. If it's closed, it has the highest of its own score and all of
-// the scores inside it.
-spec fn scored_row<Id: Key + Copy + Owned>(
-  rows: [Row<Id>],
-  closing: Closing,
-  index: Int,
-) -> Row<Id> {
-  require 0 <= index < rows.size and closing.depths.size == rows.size
-
-  Row { ..rows[index], score: top_score(rows, index, index + closing.inside(index)) }
-}
-
-// The rows that aren't inside closed rows, as they count in a fold.
-internal spec fn listed_rows<Id: Key + Copy + Owned>(
-  rows: [Row<Id>],
-  closing: Closing,
-) -> [Row<Id>] {
-  opaque
-
-  require closing.depths.size == rows.size
-
-  range_list(0, rows.size)
-    .filter(index => closing.is_listed(index))
-    .map(index => scored_row(rows, closing, index))
-}
-
-// The positions among the listed rows of those that the lines show.
-internal spec fn chosen_in(lines: [Line], closing: Closing) -> [Int] {
-  opaque
-
-  layout.shown_rows(lines).map(index => closing.position(index))
-}
-
-// The total score of the rows at these indexes.
-spec fn total_score<Id: Key + Copy + Owned>(rows: [Row<Id>], chosen: [Int]) -> Int {
-  range_list(0, rows.size).sum(index => if chosen.has(index) { rows[index].score } else { 0 })
-}
-
-// How many of the rows at these indexes were shown last time.
-spec fn Viewport.shown_again(self, rows: [Row<Id>], chosen: [Int]) -> Int {
-  range_list(0, rows.size).count(index => chosen.has(index) and @remembers(rows, index))
-}
-
-// How many of the rows at these indexes were shown last time, and score above 0 now.
-spec fn Viewport.bonuses(self, rows: [Row<Id>], chosen: [Int]) -> Int {
-  range_list(0, rows.size).count(index => {
-    chosen.has(index) and @remembers(rows, index) and rows[index].score > 0
-  })
-}
-
-// Whether these are the indexes of just the rows that were shown last time.
-spec fn Viewport.showed(self, rows: [Row<Id>], indexes: [Int]) -> Bool {
-  every index in 0..rows.size { indexes.has(index) == @remembers(rows, index) }
-}
-
-// Whether none of the rows that were shown last time scores above 0 now.
-spec fn Viewport.is_idle(self, rows: [Row<Id>]) -> Bool {
-  every index, row in rows { row.score <= 0 or not @remembers(rows, index) }
-}
-
-spec fn Viewport.worth(self, rows: [Row<Id>], chosen: [Int]) -> Int {
-  total_score(rows, chosen) + @bonus * @bonuses(rows, chosen)
 }
 
 // Returns at most `budget` lines, from top to bottom. `focus` is the index of a row that has to be
@@ -448,114 +344,4 @@ pub fn Viewport.fold(
   // Without this, each importer would need a long search, for its own type of id.
   proof only_the_focus_opens_rows(rows, budget, focus, lines)
   lines
-}
-
-// Checks a frame, and returns the rows that aren't inside closed rows, and the focus's position
-// among them. A focus whose path doesn't fit is dropped here, so the rest of a fold never sees one.
-fn list_frame<Id: Key + Copy + Owned>(rows: [Row<Id>], budget: Int, focus: Int?) -> (Listing, Int?)
-    fails Refusal {
-  spec closing = closing_for(rows, budget, focus)
-  claim if succeeds { result.0.closing == closing }
-  claim if succeeds {
-    result.1 == closing.position_of(fitting_focus(rows, budget, focus))
-  }
-
-  claim if succeeds { budget >= 0 }
-  claim if succeeds and focus is some(index) { 0 <= index < rows.size }
-
-  (depths, has_marks) = shape_of(rows)
-  if refusal(depths, budget, focus) is some(reason) { fail reason }
-
-  focus_that_fits = if focus is some(index) and depths[index] < budget { focus } else { none }
-  listing = if has_marks {
-    Listing(depths, rows.map(row => row.is_closed), focus_that_fits)
-  } else {
-    Listing.whole(depths)
-  }
-
-  focus_position = focus_that_fits.map(index => listing.position(index))
-  (listing, focus_position)
-}
-
-// Returns the rows' depths, and whether any row is marked as closed, in one pass.
-fn shape_of<Id: Key + Copy + Owned>(rows: [Row<Id>]) -> (List<Int>, Bool) {
-  claim result.0.size == rows.size
-  claim result.0 == rows.map(row => row.depth) and result.1 == rows.any(row => row.is_closed)
-
-  var has_marks = false
-  depths = rows.map(row => {
-    has_marks = has_marks or row.is_closed
-    row.depth
-  })
-
-  (depths, has_marks)
-}
-
-// The value of each listed row.
-fn Viewport.values_of(self, rows: [Row<Id>], listing: Listing) -> List<Value> {
-  proved require listing.closing.depths == rows.map(row => row.depth)
-  claim result.size == listing.depths.size
-  claim @has_values(listed_rows(rows, listing.closing), result)
-
-  size = listing.depths.size
-  proof listed_rows_are_at_starts(rows, listing.closing)
-
-  // This only saves time.
-  if size == rows.size {
-    proof all_rows_are_listed(rows, listing.closing)
-    return List.filled_by(size, index => {
-      @value_of(@was_shown(rows, index), rows[index].score, size)
-    })
-  }
-
-  spec listed = listed_rows(rows, listing.closing)
-
-  // Importers need this step if their type of id has only one value, or only one case.
-  prove every position, row in listed {
-    first = listing.closing.start(position)
-    row.score == top_score(rows, first, listing.closing.start(position + 1) - 1)
-      and @remembers(listed, position) == @remembers(rows, first)
-  } by {
-    // The next listed row comes just after the rows inside this one.
-    starts_are_listed(listing.closing, position)
-
-    // A listed row keeps its id.
-    same_id_is_remembered(self, listed, position, rows, listing.closing.start(position))
-  }
-
-  List.filled_by(size, position => {
-    span = listing.span(position, rows.size)
-    score = highest_score(rows, span.first, span.end)
-    @value_of(@was_shown(rows, span.first), score, size)
-  })
-}
-
-fn highest_score<Id: Key + Copy + Owned>(rows: [Row<Id>], first: Int, end: Int) -> Int {
-  require 0 <= first < end <= rows.size
-  claim result == top_score(rows, first, end - 1)
-
-  var highest = rows[first].score
-  for index in first + 1..end { highest = max(highest, rows[index].score) }
-  highest
-}
-
-// A row that was shown last time gets 1, with or without a bonus, so that it wins a tie. A point of
-// score is scaled to be more than all of those together, so they decide nothing else.
-fn Viewport.value_of(self, was_shown: Bool, score: Int, tree_size: Size) -> Value {
-  claim result == @scaled_value(was_shown, score, tree_size + 1)
-
-  point = i128(tree_size) + 1
-  if not was_shown { return score * point }
-  bonus = if score > 0 { @bonus } else { 0 }
-  (i128(score) + bonus) * point + 1
-}
-
-fn refusal(depths: [Int], budget: Int, focus: Int?) -> Refusal? {
-  claim if result is none { budget >= 0 }
-  claim if result is none and focus is some(index) { 0 <= index < depths.size }
-
-  if tree.first_misplaced(depths) is some(index) { return :misplaced_row(index) }
-  if focus is some(index) and not 0 <= index < depths.size { return :no_such_focus(index) }
-  if budget < min(depths.size, 1) { return :no_room(budget) }
-  none
 }
