@@ -8,14 +8,17 @@ part of outline
 fn list_frame<Id: Key + Copy + Owned>(rows: [Row<Id>], budget: Int, focus: Int?) -> (Listing, Int?)
     fails Refusal {
   spec closing = closing_for(rows, budget, focus)
+  claim if succeeds and focus is some(index) { 0 <= index < rows.size }
   claim if succeeds { result.0.closing == closing }
   claim if succeeds {
     result.1 == closing.position_of(fitting_focus(rows, budget, focus))
   }
 
-  // A web page and `stet add` need these short claims to prove a fold's guards.
+  // This spares each importer a long search.
+  claim succeeds == (refusal(rows.map(row => row.depth), budget, focus) is none)
+
+  // A web page and `stet add` need this short claim to prove a fold's guards.
   claim if succeeds { budget >= 0 }
-  claim if succeeds and focus is some(index) { 0 <= index < rows.size }
 
   (depths, has_marks) = shape_of(rows)
   if refusal(depths, budget, focus) is some(reason) { fail reason }

@@ -11,7 +11,7 @@ pub module
 must only panic explicitly
 must terminate
 
-part line, hits, terms, frame, ids, values, proofs/outline, proofs/closed
+part line, hits, terms, frame, ids, values, proofs/outline, proofs/closed, proofs/choice
 
 import ./layout
 import ./listing {
@@ -283,7 +283,6 @@ pub fn Viewport.fold(
 
   (listing, focus_position) = list_frame(rows, budget, focus)
   proof listing_has_listed_rows(rows, closing, listing.depths)
-  proof listed_rows_are_a_tree(closing, listing.depths)
 
   // Rows that fit are all shown, whatever they're worth, so they aren't looked up.
   size = listing.depths.size
@@ -292,54 +291,11 @@ pub fn Viewport.fold(
   // The choice is made in the tree that the claims speak of.
   prove listing.depths == listed_depths and focus_position == listed_focus
   chosen = selection.choose_rows(listing.depths, values, budget, focus_position, show_neighbors)
-  prove every rival: List<Int> {
-    if size > budget { ranks_alike(self, listed, values, rival, chosen) }
-  } by {
-    totals_rank_by_worth(self, listed, values, rival, chosen)
-  }
-
-  prove every same: List<Int> {
-    if @showed(listed, same) and @shown_again(listed, same) <= @shown_again(listed, chosen) {
-      every index in 0..listed.size {
-        if same.has(index) { chosen.has(index) }
-      }
-    }
-  }
-
-  prove if listed.size > budget and listed.all(row => row.score >= 0) {
-    layout.lines_taken(chosen, 0, listed.size) >= budget
-  } by {
-    if layout.lines_taken(chosen, 0, listed.size) <= budget {
-      selection.best_rows_fill_the_budget(
-        listing.depths, values, budget, focus_position, neighbors, chosen,
-      )
-    }
-  }
-
-  prove every index in 0..listed.size {
-    if layout.is_lone(chosen, listed.size, index) and chosen.size < budget {
-      listed[index].score < 0
-    }
-  } by {
-    if listed.size > budget {
-      selection.summarized_row_is_a_loss(
-        listing.depths, values, budget, focus_position, neighbors, chosen, index,
-      )
-    }
-  }
+  proof choice_follows_rules(self, listed, values, budget, listed_focus, show_neighbors, chosen)
 
   @shown_ids = ids_at(rows, listing, chosen)
   lines = layout.lay_out(listing, chosen, budget)
-
-  // This carries what's known about the chosen rows over to the lines.
   proof lines_show_the_choice(closing, listing.depths, chosen, lines)
-  proof selection.neighbors_that_fit_are_kept(
-    listed_depths,
-    budget,
-    listed_focus,
-    show_neighbors,
-    chosen_in(lines, closing),
-  )
 
   // Without this, each importer would need a long search, for its own type of id.
   proof only_the_focus_opens_rows(rows, budget, focus, lines)

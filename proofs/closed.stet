@@ -56,6 +56,10 @@ proof fn listing_has_listed_rows<Id: Key + Copy + Owned>(
 
   spec listed = listed_rows(rows, closing)
   claim depths == listed.map(row => row.depth)
+  claim if tree.is_tree(closing.depths) { tree.is_tree(depths) } by {
+    listed_rows_are_a_tree(closing, depths)
+  }
+
   claim every index in 0..rows.size {
     if closing.is_listed(index) {
       position = closing.position(index)
