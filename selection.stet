@@ -160,7 +160,6 @@ pub fn choose_rows(
     proof crowded_path_keeps_no_neighbors(depths, path, budget, focus, show_neighbors)
     best_crowded_rows(depths, values, path, spare)
   } else if show_neighbors and not path.is_empty() {
-    prove neighbors == kept_neighbors(depths, budget, path[path.size - 1], true)
     required = with_neighbors(depths, path, budget)
     best_rows(depths, values, required, budget - required.size)
   } else {

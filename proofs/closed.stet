@@ -57,6 +57,7 @@ proof fn listing_has_listed_rows<Id: Key + Copy + Owned>(
   spec listed = listed_rows(rows, closing)
   claim depths == listed.map(row => row.depth)
   claim if tree.is_tree(closing.depths) { tree.is_tree(depths) } by {
+    // Leaving out the rows inside closed rows leaves every other row its parent.
     listed_rows_are_a_tree(closing, depths)
   }
 

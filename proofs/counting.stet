@@ -63,6 +63,7 @@ proof fn only_lone_rows_add_no_line(fewer: [Int], more: [Int], size: Int) {
   claim (layout.lines_taken(more, 0, size) == layout.lines_taken(fewer, 0, size))
     == adds_lone_rows(more, fewer, size)
 
+  // The lines are equal just if no row adds one.
   another_row_never_saves_a_line(fewer, more, size)
 }
 

@@ -141,6 +141,8 @@ proof fn picked_rows_are_best(
     }
   } by {
     another_row_never_saves_a_line(path, rival, size)
+
+    // So the rival takes just as many lines as the path, and can only add lone rows to it.
     only_lone_rows_add_no_line(path, rival, size)
     best_lone_rows_win(values, path, shown, rival, bar, is_full)
   }

@@ -12,7 +12,6 @@ spec fn is_neighborhood(depths: [Int], shown: [Int], first: Int, last: Int) -> B
     }
 }
 
-// Whichever of the two has all of the other's rows takes at least as many lines.
 proof fn compare_with_neighborhood(depths: [Int], shown: [Int], first: Int, last: Int) {
   spec size = depths.size
 
@@ -35,6 +34,7 @@ proof fn compare_with_neighborhood(depths: [Int], shown: [Int], first: Int, last
       and neighborhood.has(row) == is_in_neighborhood(depths, row, first, last)
   }
 
+  // Whichever of the two has all of the other's rows takes at least as many lines.
   if every row in neighborhood { shown.has(row) } {
     another_row_never_saves_a_line(neighborhood, shown, size)
   }
