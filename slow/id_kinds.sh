@@ -3,15 +3,15 @@
 # a web page, and a library with a tool that adds it. Run it from the package's folder after a change
 # to outline.stet or its proofs. It takes about 35 minutes, or name some kinds to try just those.
 set -eu
-. test/new_project.sh
-. test/programs.sh
+. test/helpers/projects.sh
+. test/helpers/sample_modules.sh
 
 wanted=" $* "
 
 # Takes the kind's name, its type, one of its values, and any declaration that it needs.
 try_kind() {
   case $wanted in "  " | *" $1 "*) ;; *) return ;; esac
-  release "$1" <<END
+  release_tool "$1" <<END
 must only panic explicitly
 must terminate
 

@@ -1,8 +1,8 @@
 #!/bin/sh
 # A web app with a server is released, and its page shows its fold. Run it from the package's folder.
 set -eu
-. test/new_project.sh
-. test/programs.sh
+. test/helpers/projects.sh
+. test/helpers/sample_modules.sh
 
 new_importer web_app web full-stack no-accounts
 sed -i 's,^import ./items_screen$,&\nimport ./sidebar,' site/src/app.stet

@@ -1,9 +1,9 @@
 #!/bin/sh
 # A program that only folds once has no use for ids, so its type of id may have just one value.
 set -eu
-. test/new_project.sh
+. test/helpers/projects.sh
 
-release blank_ids <<'END'
+release_tool blank_ids <<'END'
 import scope/outline { Row, Viewport }
 
 data Blank {}

@@ -1,9 +1,9 @@
 #!/bin/sh
 # A tool's id may be a boxed or a frozen empty value.
 set -eu
-. test/new_project.sh
+. test/helpers/projects.sh
 
-release boxed_ids <<'END'
+release_tool boxed_ids <<'END'
 import scope/outline { Row, Viewport, hidden_hits }
 
 fn print_folds<Id: Key + Copy + Owned>(id: Id) {

@@ -2,8 +2,8 @@
 # A library can return the package's own lines, and pass its other types, to JavaScript, Python and
 # Rust.
 set -eu
-. test/new_project.sh
-. test/programs.sh
+. test/helpers/projects.sh
+. test/helpers/sample_modules.sh
 
 # These are the public types that aren't generic, since only Stet can use those that are.
 types=$(stet doc outline.stet --quiet | sed -nE 's/^pub (data|type) (\w+) .*/\2/p' | sort -u)

@@ -1,7 +1,7 @@
 #!/bin/sh
 # Programs that add the package as README.md says are proved and released, and then run.
 set -eu
-. test/new_project.sh
+. test/helpers/projects.sh
 
 # Prints one of README.md's examples, counting from 1.
 readme_example() {
@@ -10,7 +10,7 @@ readme_example() {
 }
 
 # This one comes first, so it has nothing from any earlier proof or build.
-release first_example <<END
+release_tool first_example <<END
 $(readme_example 1)
 END
 expect_output 'app
@@ -18,14 +18,14 @@ expect_output 'app
   main.c
 … 2 more'
 
-release closing_example <<END
+release_tool closing_example <<END
 $(readme_example 2)
 END
 expect_output 'src
   main.c
 tests (+3) 2 failed, such as args.test'
 
-release neighbors_example <<END
+release_tool neighbors_example <<END
 $(readme_example 3)
 END
 expect_output '… 39 more
@@ -35,7 +35,7 @@ row 41
 … 58 more'
 
 # Only the package's claims show that this index is in range.
-release no_panics <<'END'
+release_tool no_panics <<'END'
 must only panic explicitly
 
 import scope/outline { Row, Viewport }

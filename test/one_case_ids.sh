@@ -1,9 +1,9 @@
 #!/bin/sh
 # A tool's id may be a variant whose only case holds values.
 set -eu
-. test/new_project.sh
+. test/helpers/projects.sh
 
-release one_case_ids <<'END'
+release_tool one_case_ids <<'END'
 import scope/outline { Row, Viewport }
 
 type File = | file(Text)

@@ -1,9 +1,9 @@
 #!/bin/sh
 # Each importer proves the package again for its own type of id, so these have ids that aren't Text.
 set -eu
-. test/new_project.sh
+. test/helpers/projects.sh
 
-release number_ids <<'END'
+release_tool number_ids <<'END'
 import scope/outline { Row, Viewport, hidden_hits }
 
 fn number(text: Str?) -> Int { text?.to_int() else panic("expected a number") }
@@ -43,7 +43,7 @@ util, 2 inside, 2 above, 4 below
 3 score, best docs' \
   2 3 core,0,0 a.c,1,0 b.c,1,1 util,1,9,closed x.c,2,2 y.c,2,0 net,0,0 tcp.c,1,0 udp.c,1,0 docs,0,3
 
-release record_ids <<'END'
+release_tool record_ids <<'END'
 import scope/outline { Row, Viewport, hidden_hits }
 
 data Place { path: Text, line: Int }

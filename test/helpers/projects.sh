@@ -1,17 +1,13 @@
-# For scripts that try the package as its users do. Source this from the package's folder.
+# Makes and releases projects that import the package, as its users do. Source this from the
+# package's folder.
+
+. test/helpers/commands.sh
 
 package=$PWD
-work=$(mktemp -d)
-trap 'rm -rf "$work"' EXIT
 
 # An empty cache is a machine that has never proved the package. The usual one could hide a failure,
 # since it keeps proofs through edits.
 export STET_CACHE="$work/cache"
-
-# Runs a command, and only shows its output if it fails.
-quietly() {
-  "$@" >"$work/log" 2>&1 || { cat "$work/log"; echo "$name: \`$*\` failed"; exit 1; }
-}
 
 # Makes a project from a name and the words for a starter, and enters it. A script's projects share
 # a cache to save time, unless COLD is set.
@@ -35,7 +31,7 @@ prove_and_release() {
 }
 
 # Releases a tool with this name whose program is standard input.
-release() {
+release_tool() {
   new_importer "$1" tool empty
   cat >src/main.stet
   prove_and_release
@@ -79,19 +75,4 @@ import scope/$library { line_count }
 fn main() { Console.print("{line_count()}") }
 END
   prove_and_release
-}
-
-# Runs the other arguments as a command, and compares what it prints with the first.
-expect_printed() {
-  printf '%s\n' "$1" >"$work/expected"
-  shift
-  quietly "$@"
-  diff "$work/expected" "$work/log" || { echo "$name: the output is wrong"; exit 1; }
-}
-
-# Runs the last tool with any other arguments, and compares what it prints with the first.
-expect_output() {
-  expected=$1
-  shift
-  expect_printed "$expected" out/main "$@"
 }

@@ -1,4 +1,4 @@
-# Prints the parts that the scripts' programs share.
+# Prints the Stet modules that more than one script builds.
 
 # Prints a module whose `line_count` folds one root into three lines. It takes the type of id, one
 # of its values, and any declaration that it needs.
