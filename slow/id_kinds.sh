@@ -1,7 +1,10 @@
 #!/bin/sh
 # For each kind of type that an id can have, releases a tool that relies on the package's claims,
 # a web page, and a library with a tool that adds it. Run it from the package's folder after a change
-# to outline.stet or its proofs. It takes about 35 minutes, or name some kinds to try just those.
+# to outline.stet or its parts. It takes about 35 minutes, or name some kinds to try just those.
+#
+# A new kind of id belongs in the list below. To have the gate try it too, as it should if the kind
+# has ever stopped a release, add a line to test/ids_with_one_value.sh or test/ids_with_many_values.sh.
 set -eu
 . test/helpers/projects.sh
 . test/helpers/sample_modules.sh

@@ -33,24 +33,3 @@ row 39
 row 40
 row 41
 … 58 more'
-
-# Only the package's claims show that this index is in range.
-release_tool no_panics <<'END'
-must only panic explicitly
-
-import scope/outline { Row, Viewport }
-
-fn print_shown(rows: [Row<Text>], budget: Int) {
-  var viewport = Viewport<Text>.new(bonus: 5)
-  lines = viewport.fold(rows, budget) catch _ { return }
-  for line in lines {
-    if line.shown_row() is some(index) { Console.print(rows[index].id) }
-  }
-}
-
-fn main() {
-  rows: List<Row<Text>> = [Row { id: "app", depth: 0 }]
-  print_shown(rows, 3)
-}
-END
-expect_output app

@@ -23,3 +23,10 @@ expect_output() {
   shift
   expect_printed "$expected" out/main "$@"
 }
+
+# Runs the last tool, and expects the second argument once for each call that its program makes to
+# the function that's named by the first.
+expect_output_for_each() {
+  calls=$(grep -c "^ *$1(" src/main.stet)
+  expect_output "$(for _ in $(seq "$calls"); do printf '%s\n' "$2"; done)"
+}

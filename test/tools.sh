@@ -1,9 +1,10 @@
 #!/bin/sh
-# Each importer proves the package again for its own type of id, so these have ids that aren't Text.
+# Tools are released and run: one that reads its tree from its arguments, and one whose own guard
+# needs the package's claims.
 set -eu
 . test/helpers/projects.sh
 
-release_tool number_ids <<'END'
+release_tool from_arguments <<'END'
 import scope/outline { Row, Viewport, hidden_hits }
 
 fn number(text: Str?) -> Int { text?.to_int() else panic("expected a number") }
@@ -43,29 +44,23 @@ util, 2 inside, 2 above, 4 below
 3 score, best docs' \
   2 3 core,0,0 a.c,1,0 b.c,1,1 util,1,9,closed x.c,2,2 y.c,2,0 net,0,0 tcp.c,1,0 udp.c,1,0 docs,0,3
 
-release_tool record_ids <<'END'
-import scope/outline { Row, Viewport, hidden_hits }
+# Only the package's claims show that this index is in range.
+release_tool no_panics <<'END'
+must only panic explicitly
 
-data Place { path: Text, line: Int }
+import scope/outline { Row, Viewport }
 
-fn main() {
-  rows: List<Row<Place>> = [
-    Row { id: Place { path: "a.c", line: 0 }, depth: 0 },
-    Row { id: Place { path: "a.c", line: 12 }, depth: 1, score: 3 },
-    Row { id: Place { path: "b.c", line: 0 }, depth: 0 },
-    Row { id: Place { path: "b.c", line: 40 }, depth: 1, score: 8 },
-  ]
-
-  var viewport = Viewport<Place>.new(bonus: 5)
-  for line in viewport.fold(rows, budget: 3) {
-    if line.shown_row() is some(index) {
-      Console.print("{rows[index].id.path}:{rows[index].id.line}")
-    } else {
-      Console.print("{line.hidden_count()} more, of which {hidden_hits(line, rows).count} scores")
-    }
+fn print_shown(rows: [Row<Text>], budget: Int) {
+  var viewport = Viewport<Text>.new(bonus: 5)
+  lines = viewport.fold(rows, budget) catch _ { return }
+  for line in lines {
+    if line.shown_row() is some(index) { Console.print(rows[index].id) }
   }
 }
+
+fn main() {
+  rows: List<Row<Text>> = [Row { id: "app", depth: 0 }]
+  print_shown(rows, 3)
+}
 END
-expect_output '2 more, of which 1 scores
-b.c:0
-b.c:40'
+expect_output app
