@@ -9,7 +9,7 @@ import json
 import subprocess
 import sys
 
-# Before you add to these, see that test/importers.sh passes with such a claim.
+# Before you add to these, see that test/tools.sh passes with such a claim.
 HARMLESS = {
     # These are the terms of any claim.
     "that the call returns",
