@@ -11,6 +11,8 @@ pub module
 must only panic explicitly
 must terminate
 
+// `line` and `hits` are the rest of the public interface. `terms` defines the words in a fold's
+// claims, and `frame`, `ids` and `values` have its helpers.
 part line, hits, terms, frame, ids, values, proofs/outline, proofs/closed, proofs/choice
 
 import ./layout

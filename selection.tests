@@ -1,11 +1,6 @@
 test "a tree that fits is shown whole, whatever its scores" {
-  expect choose_rows(
-    [0, 1, 1],
-    [0, -5, 2],
-    each(3, 4, Int.max_value()),
-    none,
-    show_neighbors: false,
-  ) == [0, 1, 2]
+  budget = each(3, 4, Int.max_value())
+  expect choose_rows([0, 1, 1], [0, -5, 2], budget, none, show_neighbors: false) == [0, 1, 2]
   expect choose_rows([], [], 0, none, show_neighbors: false) == []
 }
 

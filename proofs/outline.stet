@@ -123,7 +123,7 @@ internal proof fn best_rows_stay_best<Id: Key + Copy + Owned>(
   prove lead_before <= lead_after
   scaling_keeps_order(lead_before, lead_after, before.bonus)
 
-  // So it can only tie, and to win the tie it has to keep all of the first choice's rows.
+  // So it can only tie, and to win the tie it has to show all of the first choice's rows.
   prove after.shown_again(rows, first) <= after.shown_again(rows, second)
   prove every index in 0..rows.size {
     if first.has(index) { second.has(index) }
